@@ -1,0 +1,96 @@
+// A sorting machine: its bins, and how many passes it needs for some number of stops.
+
+pub type Machine {
+  pub readonly bin_count: Int,  // Bins are numbered from 1.
+  pub readonly reserved: List<Int>,
+  pub readonly max_passes: Int,
+}
+  claim is_rising(@reserved) and every bin in @reserved { 1 <= bin <= @bin_count }
+  claim @bin_count - @reserved.size >= 2 and @max_passes >= 1
+
+pub type MachineError = no_such_bin(Int) | reserved_twice(Int) | too_few_bins | no_passes
+
+pub spec fn is_rising(numbers: [Int]) -> Bool {
+  every j in 0..numbers.size {
+    every i in 0..j { numbers[i] < numbers[j] }
+  }
+}
+
+// True if mail may be sent to this bin.
+pub spec fn Machine.is_free(self, bin: Int) -> Bool {
+  1 <= bin <= @bin_count and not @reserved.has(bin)
+}
+
+// How many stops these passes can tell apart, as each pass gives a stop one of the free bins.
+pub spec fn Machine.capacity(self, passes: Int) -> Int {
+  (@bin_count - @reserved.size).power(passes)
+}
+
+pub fn Machine.new(bin_count: Int, reserved: [Int], max_passes: Int) -> Machine {
+  claim if succeeds {
+    result.bin_count == bin_count
+      and result.max_passes == max_passes
+      and is_permutation(result.reserved, reserved)
+  }
+
+  sorted = reserved.sorted()
+  for at, bin in sorted {
+    invariant is_rising(sorted[..at]) and every done in sorted[..at] { 1 <= done <= bin_count }
+
+    if not (1 <= bin <= bin_count) { fail MachineError.no_such_bin(bin) }
+    if at > 0 and sorted[at - 1] == bin { fail MachineError.reserved_twice(bin) }
+  }
+
+  // A single bin leaves the mail as it was, however many passes there are.
+  if bin_count < sorted.size + 2 { fail MachineError.too_few_bins }
+  if max_passes < 1 { fail MachineError.no_passes }
+  Machine { bin_count, reserved: sorted, max_passes }
+}
+
+pub fn Machine.free_count(self) -> Int { @bin_count - @reserved.size }
+
+// Returns the lowest `count` bins that aren't reserved.
+pub fn Machine.free_bins(self, count: Int) -> List<Int> {
+  require 0 <= count <= @free_count()
+  claim result.size == count and is_rising(result)
+  claim every bin in result { @is_free(bin) }
+
+  var bins = List<Int>(), skipped = 0
+  while bins.size < count {
+    invariant 0 <= skipped <= @reserved.size and bins.size <= count and is_rising(bins)
+    invariant every bin in bins { @is_free(bin) and bin <= bins.size + skipped }
+    invariant every at, bin in @reserved { (at < skipped) == (bin <= bins.size + skipped) }
+
+    next = bins.size + skipped + 1
+    if @reserved.get(skipped) == next { skipped += 1 } else { bins.push(next) }
+  }
+
+  bins
+}
+
+// Returns the fewest passes that can order this many stops. Even one stop takes a pass.
+pub fn Machine.passes_for(self, stop_count: Int) -> Int {
+  claim result >= 1 and stop_count <= @capacity(result)
+  claim result == 1 or stop_count > @capacity(result - 1)
+
+  var passes = 1, reach = i128(@free_count())
+  while reach < stop_count {
+    invariant passes >= 1 and reach == @capacity(passes)
+    invariant passes == 1 or stop_count > @capacity(passes - 1)
+
+    reach *= @free_count()
+    passes += 1
+  }
+
+  passes
+}
+
+// True if this many stops can be sorted in one run.
+pub fn Machine.fits(self, stop_count: Int) -> Bool {
+  claim result == (stop_count <= @capacity(@max_passes))
+
+  needed = @passes_for(stop_count)
+  proof power_grows_with_exponent(@free_count(), min(needed, @max_passes), @max_passes)
+  proof power_grows_with_exponent(@free_count(), min(@max_passes, needed - 1), needed - 1)
+  needed <= @max_passes
+}

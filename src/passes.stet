@@ -1,0 +1,135 @@
+// Gives each stop of a run a bin for every pass. A stop is known here by its index in delivery
+// order.
+//
+// This is a radix sort. Each stop gets a position, which is written with one digit for each pass,
+// and the first pass sorts on the lowest digit. A bin keeps letters in the order in which they
+// arrive, so each later pass keeps the work of those before it.
+import ./machine { Machine, is_rising }
+
+part proofs/passes
+
+pub data Pass {
+  bin_of_stop: List<Int>,
+  sweep: List<Int>,  // The order in which the bins are emptied.
+}
+
+// What a pass does to a deck, in which each letter is given as its stop.
+pub spec fn after_pass(deck: [Int], pass: Pass) -> [Int] {
+  pass.sweep.flat_map(bin => deck.filter(stop => pass.bin_of_stop.get(stop) == bin))
+}
+
+pub spec fn after_passes(deck: [Int], passes: [Pass]) -> [Int] {
+  last = passes.last() else return deck
+  after_pass(after_passes(deck, passes[..passes.size - 1]), last)
+}
+
+// True if the deck comes out with the same letters, in delivery order.
+pub spec fn sorts(passes: [Pass], deck: [Int]) -> Bool {
+  sorted = after_passes(deck, passes)
+  is_permutation(sorted, deck) and every j in 0..sorted.size {
+    every i in 0..j { sorted[i] <= sorted[j] }
+  }
+}
+
+pub spec fn sorts_any_deck(passes: [Pass], stop_count: Int) -> Bool {
+  every deck: List<Int> {
+    if every stop in deck { 0 <= stop < stop_count } { sorts(passes, deck) }
+  }
+}
+
+pub spec fn uses_only_free_bins(passes: [Pass], machine: Machine) -> Bool {
+  every pass in passes {
+    (every bin in pass.bin_of_stop { machine.is_free(bin) })
+      and (every bin in pass.sweep { machine.is_free(bin) })
+  }
+}
+
+// Returns the passes for a run whose routes have these numbers of stops.
+pub fn assign_bins(machine: Machine, route_sizes: [Size]) -> List<Pass> {
+  require route_sizes.sum() >= 1
+  claim sorts_any_deck(result, route_sizes.sum())
+  claim uses_only_free_bins(result, machine)
+  claim result.size >= 1
+  claim result.size == 1 or route_sizes.sum() > machine.capacity(result.size - 1)
+
+  stop_count = route_sizes.sum(size => Int(size))
+  pass_count = machine.passes_for(stop_count)
+  bins = machine.free_bins(min(machine.free_count(), stop_count))
+  positions = place_stops(route_sizes, bins.size, bins.size.pow(pass_count - 1))
+  passes = passes_by_digit(positions, bins, pass_count)
+  proof orders_any_deck(passes, stop_count)
+  passes
+}
+
+// Returns a position for each stop. Positions that share a bin in the last pass are `per_bin` in a
+// row, and a route skips ahead to the start of a bin if there are enough positions to spare.
+fn place_stops(route_sizes: [Size], bin_count: Int, per_bin: Int) -> List<Int> {
+  require per_bin >= 1, route_sizes.sum() <= bin_count * per_bin
+  claim result.size == route_sizes.sum() and is_rising(result)
+  claim every position in result { 0 <= position < bin_count * per_bin }
+
+  spare = bin_count * per_bin - route_sizes.sum(size => Int(size))
+  var positions = List<Int>(), skipped = 0
+  for at, size in route_sizes {
+    invariant 0 <= skipped <= spare and positions.size == route_sizes[..at].sum()
+    invariant is_rising(positions)
+    invariant every position in positions { 0 <= position < positions.size + skipped }
+
+    gap = (per_bin - (positions.size + skipped) % per_bin) % per_bin
+    if skipped + gap <= spare { skipped += gap }
+    for done in 0..size {
+      invariant positions.size == route_sizes[..at].sum() + done and is_rising(positions)
+      invariant every position in positions { 0 <= position < positions.size + skipped }
+
+      positions.push(positions.size + skipped)
+    }
+  }
+
+  positions
+}
+
+fn passes_by_digit(positions: [Int], bins: [Int], pass_count: Int) -> List<Pass> {
+  proved require is_rising(positions), is_rising(bins), bins.size >= 1, pass_count >= 0
+  proved require every position in positions { 0 <= position < bins.size.power(pass_count) }
+  claim result.size == pass_count and are_well_formed(result, positions.size)
+  claim every pass in result {
+    (every bin in pass.bin_of_stop { bins.has(bin) })
+      and (every bin in pass.sweep { bins.has(bin) })
+  }
+
+  claim every b in 0..positions.size {
+    every a in 0..b { comes_out_first(result, a, b) }
+  }
+
+  var passes = List<Pass>(), unsorted = copy positions
+  for done in 0..pass_count {
+    invariant passes.size == done and unsorted.size == positions.size
+    invariant are_well_formed(passes, positions.size)
+    invariant every pass in passes {
+      (every bin in pass.bin_of_stop { bins.has(bin) })
+        and (every bin in pass.sweep { bins.has(bin) })
+    }
+
+    invariant every rest in unsorted { 0 <= rest < bins.size.power(pass_count - done) }
+    invariant is_ordered_by(unsorted, passes)
+
+    pass = pass_on_lowest_digit(unsorted, bins)
+    higher = unsorted.map(rest => rest / bins.size)
+    proof next_digit(unsorted, higher, bins, passes, pass)
+    passes.push(pass)
+    unsorted = higher
+  }
+
+  passes
+}
+
+fn pass_on_lowest_digit(numbers: [Int], bins: [Int]) -> Pass {
+  proved require is_rising(bins), bins.size >= 1, every number in numbers { number >= 0 }
+  claim is_well_formed(result, numbers.size)
+  claim every stop, number in numbers { result.bin_of_stop[stop] == bins[number % bins.size] }
+  claim every bin in result.sweep { bins.has(bin) }
+
+  bin_of_stop = numbers.map(number => bins[number % bins.size])
+  used = Set.of(bin_of_stop)
+  Pass { bin_of_stop, sweep: bins.filter(bin => used.has(bin)) }
+}

@@ -1,0 +1,66 @@
+// Groups routes into runs that fit the machine, and gives each run its passes.
+import ./machine { Machine }
+import ./passes { Pass }
+import ./problem { Problem }
+import ./routes { Route }
+
+// A pass knows a stop by its index among the stops of these routes, taken in order.
+pub data Run { routes: List<Route>, passes: List<Pass> }
+
+pub spec fn stops_in(routes: [Route]) -> Int { routes.sum(route => route.stops.size) }
+
+// What the planner is promised of every run.
+pub spec fn Run.is_sound(self, machine: Machine) -> Bool {
+  passes.sorts_any_deck(@passes, stops_in(@routes))
+    and passes.uses_only_free_bins(@passes, machine)
+    and 1 <= @passes.size <= machine.max_passes
+    and (@passes.size == 1 or stops_in(@routes) > machine.capacity(@passes.size - 1))
+}
+
+pub fn Run.stop_count(self) -> Int { @routes.sum(route => route.stops.size) }
+
+// Keeps the routes in order, and starts a new run only when the next route wouldn't fit.
+pub fn make_runs(machine: Machine, routes: [Route]) -> List<Run> {
+  claim fails == any route in routes { route.stops.size > machine.capacity(machine.max_passes) }
+  claim if succeeds { result.flat_map(run => run.routes) == routes }
+  claim if succeeds {
+    every run in result { run.is_sound(machine) }
+  }
+
+  var runs = List<Run>(), waiting = List<Route>(), waiting_stops = 0
+  for at, route in routes {
+    invariant runs.flat_map(run => run.routes) + waiting == routes[..at]
+    invariant waiting_stops == stops_in(waiting) <= machine.capacity(machine.max_passes)
+    invariant every run in runs { run.is_sound(machine) }
+
+    if not machine.fits(route.stops.size) { fail too_long(machine, route) }
+    if not machine.fits(waiting_stops + route.stops.size) {
+      runs.push(run_of(machine, replace(edit waiting, [])))
+      waiting_stops = 0
+    }
+
+    waiting.push(route)
+    waiting_stops += route.stops.size
+  }
+
+  if not waiting.is_empty() { runs.push(run_of(machine, waiting)) }
+  runs
+}
+
+fn run_of(machine: Machine, take routes: List<Route>) -> Run {
+  proved require routes.size >= 1, stops_in(routes) <= machine.capacity(machine.max_passes)
+  claim result.routes == old routes and result.is_sound(machine)
+
+  assigned = passes.assign_bins(machine, routes.map(route => route.stops.size))
+  proof power_grows_with_exponent(machine.free_count(), machine.max_passes, assigned.size - 1)
+  Run { routes, passes: assigned }
+}
+
+fn too_long(machine: Machine, route: Route) -> Problem {
+  size = "route {route.name} has {route.stops.size.with_commas()} stops"
+  needed = "{machine.passes_for(route.stops.size)} passes with {machine.free_count()} free bins"
+  Problem {
+    line: route.line,
+    message: "{size}, which take {needed}, but the plan allows {machine.max_passes}",
+  }
+}

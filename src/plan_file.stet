@@ -1,0 +1,200 @@
+// Reads the planner's file. README.md describes its lines.
+import ./machine { Machine }
+import ./problem { Problem }
+import ./routes { Description }
+import ./spelling
+import ./stretches { Change, Exception, HouseNumber, Houses, Place, Side, Stretch, Walk }
+
+const default_passes = 3
+
+pub data PlanFile { machine: Machine, routes: List<Description> }
+
+// A line of the file, in words, without its comment.
+data Line { number: Int, keyword: Text, rest: List<Text> }
+
+data Number { line: Int, value: Int }
+
+type Reader {
+  bins: Number? = none,
+  passes: Number? = none,
+  reserved: List<Number> = [],
+  routes: List<Description> = [],
+  route_lines: Map<Text, Int> = Map(),  // By the key of each route's name.
+  streets: Map<Text, Text> = Map(),     // The first spelling of each street, by its key.
+}
+
+// Fails with the first problem in the file.
+pub fn parse(text: Str) -> PlanFile {
+  var reader = Reader {}
+  for index, typed in text.lines() {
+    if split_line(index + 1, typed) is some(line) { reader.read_line(line) }
+  }
+
+  built = reader.machine()
+  if reader.routes.is_empty() {
+    fail Problem { line: none, message: "the plan has no routes" }
+  }
+
+  PlanFile { machine: built, routes: reader.routes }
+}
+
+// Returns none for a blank line or a comment. Within a line, only a # that stands alone begins a
+// comment, since a name may be County Road #5.
+fn split_line(number: Int, typed: Str) -> Line? {
+  words = spelling.words(typed)
+  if (try words.first()).starts_with("#") { return none }
+  if typed.chars.any(char => char != '\t' and char.is_unsafe_to_print()) {
+    fail Problem { line: number, message: "this line has a control character" }
+  }
+
+  end = words.find("#") else words.size
+  Line { number, keyword: words[0].lower_ascii(), rest: words[1..end] }
+}
+
+fn Reader.read_line(edit self, line: Line) {
+  match line.keyword {
+    "bins" => @bins = line.setting(@bins)
+    "passes" => @passes = line.setting(@passes)
+    "reserve" => @reserved.append(line.reserved_bins())
+    "route" => @start_route(line)
+    "odd" => @add_walk(line, :odd)
+    "even" => @add_walk(line, :even)
+    "both" => @add_walk(line, :both)
+    "at" => @add_single(line)
+    "skip" => @add_exception(line, line.skip())
+    "add" => @add_exception(line, line.add())
+    "together" => @add_exception(line, line.together())
+    else => {
+      keywords = "bins, reserve, passes, route, odd, even, both, at, skip, add or together"
+      fail line.problem("a line begins with {keywords}, and not with \"{line.keyword}\"")
+    }
+  }
+}
+
+fn Reader.start_route(edit self, line: Line) {
+  name = line.rest.join(" ")
+  key = spelling.name_key(name)
+  if key.is_empty() { fail line.expected("NAME") }
+  if @route_lines.get(key) is some(earlier) {
+    fail line.problem("route {name} is already on line {earlier}")
+  }
+
+  @route_lines[key] = line.number
+  @routes.push(Description { line: line.number, name })
+}
+
+fn Reader.add_walk(edit self, line: Line, side: Side) {
+  if line.rest.size < 4 or line.rest[1].lower_ascii() != "to" {
+    fail line.expected("NUMBER to NUMBER STREET")
+  }
+
+  from = line.house_number(line.rest[0], side)
+  to = line.house_number(line.rest[2], side)
+  @add_stretch(line, :walk(Walk { side, from, to }), line.rest[3..])
+}
+
+fn Reader.add_single(edit self, line: Line) {
+  if line.rest.size < 2 { fail line.expected("HOUSE STREET") }
+  @add_stretch(line, :single(line.house(line.rest[0])), line.rest[1..])
+}
+
+fn Reader.add_stretch(edit self, line: Line, houses: Houses, street_words: [Text]) {
+  edit route = @routes.last() else fail line.problem("a stretch has to come after a route's line")
+  name = street_words.join(" ")
+  key = spelling.name_key(name)
+  if key.is_empty() { fail line.problem("this stretch has no street") }
+  route.stretches.push(Stretch {
+    line: line.number,
+    street: @streets.get_or_insert(key, name),
+    houses,
+  })
+}
+
+fn Reader.add_exception(edit self, line: Line, change: Change) {
+  misplaced = line.problem("{line.keyword} has to come after the stretch that it changes")
+  edit route = @routes.last() else fail misplaced
+  edit stretch = route.stretches.last() else fail misplaced
+  stretch.exceptions.push(Exception { line: line.number, change })
+}
+
+fn Reader.machine(self) -> Machine {
+  bins = @bins
+    else fail Problem { line: none, message: "the plan needs a line such as \"bins 40\"" }
+  reserved = @reserved.map(bin => bin.value)
+  Machine(bins.value, reserved, @passes?.value else default_passes) catch e {
+    fail match e {
+      :no_such_bin(bin) => @reserve_problem(bin, "isn't among bins 1 to {bins.value}")
+      :reserved_twice(bin) => @reserve_problem(bin, "is already reserved")
+      :too_few_bins => Problem { line: bins.line, message: "sorting takes at least 2 free bins" }
+      :no_passes => Problem { line: @passes?.line, message: "sorting takes at least 1 pass" }
+    }
+  }
+}
+
+fn Reader.reserve_problem(self, bin: Int, reason: Str) -> Problem {
+  line = @reserved.last_where(number => number.value == bin)?.line
+  Problem { line, message: "bin {bin} {reason}" }
+}
+
+fn Line.setting(self, earlier: Number?) -> Number {
+  if earlier is some(set) {
+    fail @problem("{@keyword} is already set on line {set.line}")
+  }
+
+  [word] = @rest else fail @expected("NUMBER")
+  Number { line: @number, value: @whole_number(word) }
+}
+
+fn Line.reserved_bins(self) -> List<Number> {
+  bins = list_items(@rest)
+  if bins.is_empty() { fail @expected("BIN...") }
+  bins.map(word => Number { line: @number, value: @whole_number(word) })
+}
+
+fn Line.skip(self) -> Change {
+  houses = @houses(@rest)
+  if houses.is_empty() { fail @expected("HOUSE...") }
+  :skip(houses)
+}
+
+fn Line.add(self) -> Change {
+  malformed = @expected("HOUSE... before|after HOUSE")
+  [.., place_word, neighbor] = @rest else fail malformed
+  place = Place.from_name(place_word.lower_ascii()) else fail malformed
+  houses = @houses(@rest[..@rest.size - 2])
+  if houses.is_empty() { fail malformed }
+  :add(houses, place, @house(neighbor))
+}
+
+fn Line.together(self) -> Change {
+  houses = @houses(@rest)
+  if houses.size < 2 { fail @expected("HOUSE HOUSE...") }
+  :together(houses[0], houses[1..])
+}
+
+// The items of a list have spaces or commas between them.
+fn list_items(words: [Text]) -> List<Text> { spelling.words(words.join(" ").replace(",", " ")) }
+
+fn Line.houses(self, words: [Text]) -> List<Text> { list_items(words).map(word => @house(word)) }
+
+fn Line.house(self, word: Str) -> Text {
+  spelling.house(word) else fail @problem("\"{word}\" isn't a house, such as 12, 12A or 7/2")
+}
+
+fn Line.house_number(self, word: Str, side: Side) -> HouseNumber {
+  number = @whole_number(word)
+  if not side.has(number) { fail @problem("{number} isn't on the {side.name} side") }
+  number
+}
+
+fn Line.whole_number(self, word: Str) -> Int {
+  if not word.bytes.all(byte => byte.is_digit()) {
+    fail @problem("\"{word}\" isn't a whole number")
+  }
+
+  word.parse_digits(10) else fail @problem("{word} is too large")
+}
+
+fn Line.expected(self, operands: Str) -> Problem { @problem("expected \"{@keyword} {operands}\"") }
+
+fn Line.problem(self, message: Str) -> Problem { Problem { line: @number, message } }

@@ -1,0 +1,81 @@
+test "every kind of line is read" {
+  file = parse("""
+    #A comment
+    bins 12  # and another
+    reserve 12, 1
+    reserve 5
+    passes 2
+
+    route North #1
+      odd 9 to 1 County Road #5
+        skip 3,5
+        add 7a 7b before 7
+        together 1 9
+      at 02b Mill Lane
+    """)
+
+  expect file.machine.bin_count == 12 and file.machine.max_passes == 2
+  expect file.machine.reserved == [1, 5, 12]
+  county_road = Stretch {
+    line: 8,
+    street: "County Road #5",
+    houses: :walk(Walk { side: :odd, from: 9, to: 1 }),
+    exceptions: [
+      Exception { line: 9, change: :skip(["3", "5"]) },
+      Exception { line: 10, change: :add(["7A", "7B"], :before, "7") },
+      Exception { line: 11, change: :together("1", ["9"]) },
+    ],
+  }
+
+  mill_lane = Stretch { line: 12, street: "Mill Lane", houses: :single("2B") }
+  expect file.routes
+    == [Description { line: 7, name: "North #1", stretches: [county_road, mill_lane] }]
+}
+
+test "a street keeps its first spelling, in a file from any editor" {
+  file = parse("\u{feff}BINS 4\r\nRoute A\r\n\tEven 2 TO 4 Elm St.\r\nboth 7 to 9 ELM  st")
+  expect file.machine.max_passes == 3
+  expect file.routes[0].stretches.map(stretch => stretch.street) == ["Elm St.", "Elm St."]
+}
+
+fn refusal(text: Str) -> Text {
+  _ = parse(text) catch e { return "{e.line else 0}: {e.message}" }
+  "accepted"
+}
+
+test "a mistake in the machine is refused" {
+  expect refusal("") == `0: the plan needs a line such as "bins 40"`
+  expect refusal("bins 4") == "0: the plan has no routes"
+  expect refusal("bins 4\nbins 5") == "2: bins is already set on line 1"
+  expect refusal("bins 4 5") == `1: expected "bins NUMBER"`
+  expect refusal("bins -4") == `1: "-4" isn't a whole number`
+  expect refusal("bins 9223372036854775808") == "1: 9223372036854775808 is too large"
+  expect refusal("bins 4\nreserve") == `2: expected "reserve BIN..."`
+  expect refusal("reserve 5\nbins 4") == "1: bin 5 isn't among bins 1 to 4"
+  expect refusal("bins 4\nreserve 1\nreserve 1") == "3: bin 1 is already reserved"
+  expect refusal("bins 2\nreserve 1") == "1: sorting takes at least 2 free bins"
+  expect refusal("bins 2\npasses 0") == "2: sorting takes at least 1 pass"
+}
+
+test "a mistake in a route is refused" {
+  expect refusal("walk 1").starts_with("1: a line begins with bins, reserve,")
+  expect refusal("route") == `1: expected "route NAME"`
+  expect refusal("route A\u{1b}[2J") == "1: this line has a control character"
+  expect refusal("route A\nroute a") == "2: route a is already on line 1"
+  expect refusal("at 1 Elm St") == "1: a stretch has to come after a route's line"
+  expect refusal("route A\nodd 1 to 8 Elm St") == "2: 8 isn't on the odd side"
+  expect refusal("route A\neven 1 to 8 Elm St") == "2: 1 isn't on the even side"
+  expect refusal("route A\nodd 1-9 Elm St") == `2: expected "odd NUMBER to NUMBER STREET"`
+  expect refusal("route A\nboth 1 to 9 ...") == "2: this stretch has no street"
+  expect refusal("route A\nat 1") == `2: expected "at HOUSE STREET"`
+}
+
+test "a mistake in an exception is refused" {
+  expect refusal("route A\nat 1 Elm St\nroute B\nskip 1")
+    == "4: skip has to come after the stretch that it changes"
+  expect refusal("skip ,") == `1: expected "skip HOUSE..."`
+  expect refusal("add 1A to 1F after 1") == `1: "to" isn't a house, such as 12, 12A or 7/2`
+  expect refusal(each("add 1A", "add after 1", "add 1A near 1"))
+    == `1: expected "add HOUSE... before|after HOUSE"`
+  expect refusal("together 1") == `1: expected "together HOUSE HOUSE..."`
+}

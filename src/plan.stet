@@ -1,0 +1,53 @@
+// Makes a whole plan from the planner's file. Everything that's written is written from a Plan.
+import ./machine { Machine }
+import ./plan_file
+import ./problem { Problem }
+import ./routes { Description }
+import ./runs { Run }
+
+pub type Plan { pub readonly machine: Machine, pub readonly runs: List<Run> }
+  claim every run in @runs { run.is_sound(@machine) }
+  claim routes.each_address_has_one_stop(@runs.flat_map(run => run.routes))
+
+pub data Refusal { problems: List<Problem> }
+
+// Fails with the first mistake in the file, or with all of its overlaps.
+pub fn Plan.from_text(text: Str) -> Plan {
+  {
+    file = plan_file.parse(text)
+    for description in file.routes { refuse_huge_stretches(file.machine, description) }
+    expanded = file.routes.map(description => description.expand())
+    overlaps = routes.find_overlaps(expanded)
+    if not overlaps.is_empty() { fail Refusal { problems: overlaps } }
+    Plan { machine: file.machine, runs: runs.make_runs(file.machine, expanded) }
+  } catch Problem(mistake) {
+    fail Refusal { problems: [mistake] }
+  }
+}
+
+// This comes before expanding, so that a mistyped number gets a message and doesn't fill the
+// memory.
+fn refuse_huge_stretches(machine: Machine, description: Description) {
+  for stretch in description.stretches {
+    if not machine.fits(stretch.least_stops()) {
+      limit =
+        "{machine.max_passes.with_noun("pass", "passes")} with {machine.free_count()} free bins"
+      fail Problem { line: stretch.line, message: "this stretch has too many stops for {limit}" }
+    }
+  }
+}
+
+pub fn Plan.summary(self) -> Text {
+  var text = ""
+  for index, run in @runs {
+    passes = run.passes.size.with_noun("pass", "passes")
+    text.add("Run {index + 1}: {run.stop_count().with_noun("stop", "stops")}, {passes}\n")
+    for route in run.routes {
+      stops = route.stops.size.with_noun("stop", "stops")
+      addresses = route.stops.sum(stop => stop.houses.size).with_noun("address", "addresses")
+      text.add("  Route {route.name}: {stops}, {addresses}\n")
+    }
+  }
+
+  text
+}

@@ -1,0 +1,31 @@
+import tasks
+
+const example: Str = embed "../examples/millbrook.plan"
+
+test "a stretch that could never fit is refused without being expanded" {
+  message = "this stretch has too many stops for 3 passes with 200 free bins"
+  expect Plan.from_text("bins 200\nroute A\nboth 0 to 9223372036854775807 Elm St") fails Refusal {
+    problems: [Problem { line: 3, message }],
+  }
+}
+
+test "a long stretch is accepted if its exceptions make it fit" {
+  plan = Plan.from_text("bins 2\npasses 1\nroute A\nboth 1 to 6 Elm St\nskip 1 2\ntogether 3 4 5")
+  expect plan.summary() == "Run 1: 2 stops, 1 pass\n  Route A: 2 stops, 4 addresses\n"
+}
+
+test "another spelling doesn't hide an overlap" {
+  stretches = "odd 1 to 3 Elm St\nadd 3A after 3\n{each("at 003 elm  st.", "at 3a ELM ST")}"
+  expect Plan.from_text("bins 9\nroute A\n{stretches}") fails Refusal { .. }
+}
+
+// Changes one byte of a valid plan, or cuts the plan short there.
+test "a damaged plan is planned or refused, with no crash or hang" (position: u16, new_byte: u8?) {
+  var damaged = copy example.bytes
+  index = Int(position) % damaged.size
+  if new_byte is some(byte) { damaged[index] = byte } else { damaged.truncate(index) }
+  _ = tasks.isolated(limits: tasks.Limits { cpu: :total(1s), memory: 1 << 28 }, () => {
+    plan = Plan.from_text(damaged.utf8_lossy()) catch _ { return 0 }
+    plan.summary().size
+  })
+}

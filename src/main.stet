@@ -1,15 +1,18 @@
 // The command line. It exits with 1 if the plan is refused, with 2 for a wrong option or a plan
 // that can't be read, and with 3 if the output can't be written.
 import cli
+import file_trees
 import io
 import system
+import ./output
 import ./plan { Plan, Refusal }
 
 // Turns carriers' walking routes into bin tables for a mail sorting machine.
 data Options { command: Command }
 
 type Command =
-  | check(plan: cli.File)  // check a plan, and list its runs
+  | check(plan: cli.File)                    // check a plan, and list its runs
+  | write(plan: cli.File, folder: cli.File)  // write a plan's files to a new or empty folder
 
 Options is cli.Cli { command as "COMMAND" }
 
@@ -21,12 +24,33 @@ fn load(file: cli.File) -> Plan {
 }
 
 fn print(text: Str) {
-  io.with_stdout(add => add(text)) catch e { fail Failure.unwritable("{e}") }
+  io.with_stdout(add => add(text)) catch e { fail Failure.unwritable("output was lost: {e}") }
+}
+
+// The folder appears whole or not at all, so the machine can't be given tables from two plans.
+fn save(folder: cli.File, files: [output.File]) {
+  options = system.TreeOptions {
+    max_total_bytes: Size.largest(),
+    max_entries: Size.largest(),
+    mode: 0o666,
+    allow_empty_target: true,
+  }
+
+  file_trees.save_tree_with(folder.path(), options, tree => {
+    for file in files { tree.add_file(file.name, fill: add => add(file.text)) }
+  }) catch e {
+    fail Failure.unwritable("can't make the folder {folder}: {e}")
+  }
 }
 
 fn run(command: Command) {
   match command {
     :check(file) => print(load(file).summary())
+    :write(file, folder) => {
+      loaded = load(file)
+      save(folder, output.files(loaded))
+      print(loaded.summary())
+    }
   }
 }
 

@@ -1,5 +1,7 @@
 // These tests run the real main on a simulated machine.
-import server/scenarios { CommandResult, run_command, write_file }
+import server/scenarios {
+  CommandResult, check_all_or_nothing, check_concurrent, read_file, run_command, write_file,
+}
 
 const example: Str = embed "../examples/millbrook.plan"
 
@@ -11,6 +13,8 @@ const example_summary = """
     Route Harbor: 26 stops, 26 addresses
 
   """
+
+const small_plan = "bins 2\nroute A\nat 1 Oak St"
 
 fn with_tool(scene: fn()) {
   scenarios.run(main, autostart: false, files: [("town", example)], scene)
@@ -49,5 +53,53 @@ test "a wrong option or a plan that can't be read exits with 2" with scenarios {
     expect run_command("check latin1").exit_code == 2
     expect run_command("check").exit_code == 2
     expect run_command("--help").stdout.contains("usage")
+  })
+}
+
+test "write saves a table for each pass of each run" with scenarios {
+  with_tool(() => {
+    expect run_command("write town out") == CommandResult { stdout: example_summary }
+    for name in ["addresses", "run-1-pass-1", "run-1-pass-2", "run-2-pass-1", "run-2-pass-2"] {
+      expect read_file("out/{name}.csv") is not none
+    }
+  })
+}
+
+test "a refused plan writes nothing" with scenarios {
+  with_tool(() => {
+    write_file("bad", "{example}at 3 Mill Lane")
+    expect run_command("write bad out").exit_code == 1
+    expect read_file("out/addresses.csv") is none
+  })
+}
+
+test "write replaces no file, and adds to no folder" with scenarios {
+  with_tool(() => {
+    expect run_command("write town town").exit_code == 3
+    expect read_file("town") == example
+
+    expect run_command("write town out").exit_code == 0
+    written = read_file("out/addresses.csv")
+    write_file("other", small_plan)
+    expect run_command("write other out") == CommandResult {
+      exit_code: 3,
+      stderr: "mailsort: can't make the folder out: it already exists\n",
+    }
+
+    expect read_file("out/addresses.csv") == written
+  })
+}
+
+test "whatever fails, the folder is whole or absent" with scenarios {
+  with_tool(() => {
+    write_file("small", small_plan)
+    check_all_or_nothing("write small out")
+  })
+}
+
+test "two plans written at once to one folder aren't mixed" with scenarios {
+  with_tool(() => {
+    write_file("small", small_plan)
+    check_concurrent("write small out", "write town out", busy: ["busy"])
   })
 }

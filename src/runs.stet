@@ -7,6 +7,14 @@ import ./routes { Route }
 // A pass knows a stop by its index among the stops of these routes, taken in order.
 pub data Run { routes: List<Route>, passes: List<Pass> }
 
+pub data Delivery {
+  street: Str,
+  house: Str,
+  route: Str,
+  stop: Int,   // Counted from 1 along the route, as the carrier does.
+  index: Int,  // Counted from 0 through the run, as a pass does.
+}
+
 pub spec fn stops_in(routes: [Route]) -> Int { routes.sum(route => route.stops.size) }
 
 // What the planner is promised of every run.
@@ -18,6 +26,28 @@ pub spec fn Run.is_sound(self, machine: Machine) -> Bool {
 }
 
 pub fn Run.stop_count(self) -> Int { @routes.sum(route => route.stops.size) }
+
+// Returns every address in the run, in delivery order.
+pub fn Run.deliveries(self) -> List<Delivery> {
+  var deliveries = List<Delivery>(), index = 0
+  for route in @routes {
+    for at, stop in route.stops {
+      for house in stop.houses {
+        deliveries.push(Delivery {
+          street: stop.street,
+          house,
+          route: route.name,
+          stop: at + 1,
+          index,
+        })
+      }
+
+      index += 1
+    }
+  }
+
+  deliveries
+}
 
 // Keeps the routes in order, and starts a new run only when the next route wouldn't fit.
 pub fn make_runs(machine: Machine, routes: [Route]) -> List<Run> {

@@ -1,0 +1,6 @@
+// The names of the files that a plan is written to. Runs and passes count from 1.
+
+pub const addresses = "addresses.csv"
+pub const instructions = "instructions.txt"
+
+pub fn bin_table(run: Int, pass: Int) -> Text { "run-{run}-pass-{pass}.csv" }

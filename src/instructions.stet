@@ -1,0 +1,89 @@
+// The reloading instructions, for whoever operates the machine.
+import unicode
+import ./file_names
+import ./plan { Plan }
+import ./runs { Run }
+import ./trays
+
+pub fn text(plan: Plan) -> Text {
+  var out = """
+    RELOADING INSTRUCTIONS
+
+    Keep the letters of a bin in the order in which they arrived. The first letter
+    into a bin is the first to be fed again, or the first in its tray. Never turn a
+    stack around, and feed all of one bin before the next.
+
+    Start each pass with empty bins. Set aside any letter that isn't in the table.
+
+    """
+
+  if not plan.machine.reserved.is_empty() {
+    out.add("Reserved bins, which no table uses: {bin_list(plan.machine.reserved)}\n")
+  }
+
+  if plan.runs.size > 1 {
+    out.add("\nFirst separate the mail into its {plan.runs.size} runs. ")
+    out.add("{file_names.addresses} has each address's run.\n")
+  }
+
+  for index, run in plan.runs { out.add(run_section(index + 1, run)) }
+  out
+}
+
+fn run_section(number: Int, run: Run) -> Text {
+  size =
+    "{run.stop_count().with_noun("stop", "stops")}, {run.passes.size.with_noun("pass", "passes")}"
+  var out = "\n\nRUN {number}: {size}\n"
+  for index, pass in run.passes {
+    feed = if index == 0 {
+      "this run's mail, in any order"
+    } else {
+      "the trays from pass {index}, in the order in which you emptied them"
+    }
+
+    out.add("\nPass {index + 1}\n")
+    out.add("  Load the table {file_names.bin_table(number, index + 1)}\n")
+    out.add("  Feed {feed}.\n")
+    out.add("  Empty these bins into trays, in this order: {bin_list(pass.sweep)}\n")
+  }
+
+  out.add("\nThe mail is now in delivery order:\n{tray_table(run)}")
+  out
+}
+
+fn tray_table(run: Run) -> Text {
+  run_trays = trays.of_run(run)
+  var rows = List<List<Text>>(), splits = ""
+  for at, tray in run_trays {
+    rows.push([
+      "  Bin {tray.bin}",
+      "Route {tray.route}, tray {tray.number} of {tray.count}",
+      tray.stop_range(),
+      tray.address_range(),
+    ])
+
+    if at > 0 and run_trays[at - 1].bin == tray.bin {
+      splits.add("Bin {tray.bin} is shared. Start a new tray where route {tray.route} begins.\n")
+    }
+  }
+
+  unicode.format_table(rows, []) + splits
+}
+
+// Writes three or more bins in a row as a range, as in "1, 2, 4 to 9".
+fn bin_list(bins: [Int]) -> Text {
+  var parts = List<Text>(), start = 0
+  while start < bins.size {
+    var end = start + 1
+    while end < bins.size and bins[end] - 1 == bins[end - 1] { end += 1 }
+    if end - start >= 3 {
+      parts.push("{bins[start]} to {bins[end - 1]}")
+    } else {
+      parts.append(bins[start..end].map(bin => "{bin}"))
+    }
+
+    start = end
+  }
+
+  parts.join(", ")
+}

@@ -1,0 +1,24 @@
+// Gathers the files that a plan is written to.
+import ./file_names
+import ./instructions
+import ./plan { Plan }
+import ./tables
+
+pub data File { name: Text, text: Text }
+
+pub fn files(plan: Plan) -> List<File> {
+  var files: List<File> = [
+    File { name: file_names.addresses, text: tables.addresses(plan.runs) },
+    File { name: file_names.instructions, text: instructions.text(plan) },
+  ]
+
+  for run_index, run in plan.runs {
+    deliveries = run.deliveries()
+    for pass_index, pass in run.passes {
+      name = file_names.bin_table(run_index + 1, pass_index + 1)
+      files.push(File { name, text: tables.bins(deliveries, pass) })
+    }
+  }
+
+  files
+}

@@ -1,0 +1,34 @@
+// The tables that machines read, as CSV. They hold names exactly as the plan has them.
+import csv
+import ./passes { Pass }
+import ./runs { Delivery, Run }
+
+// Says which run, route and stop each address belongs to.
+pub fn addresses(all_runs: [Run]) -> Text {
+  var out = csv.Writer.for_programs(',', line_ending: :lf)
+  out.write_row(["street", "house", "run", "route", "stop"])
+  for index, run in all_runs {
+    for delivery in run.deliveries() {
+      out.write_row([
+        delivery.street,
+        delivery.house,
+        "{index + 1}",
+        delivery.route,
+        "{delivery.stop}",
+      ])
+    }
+  }
+
+  out.take_text()
+}
+
+// Says which bin each address goes to in one pass.
+pub fn bins(deliveries: [Delivery], pass: Pass) -> Text {
+  var out = csv.Writer.for_programs(',', line_ending: :lf)
+  out.write_row(["street", "house", "bin"])
+  for delivery in deliveries {
+    out.write_row([delivery.street, delivery.house, "{pass.bin_of_stop[delivery.index]}"])
+  }
+
+  out.take_text()
+}

@@ -2,5 +2,6 @@
 
 pub const addresses = "addresses.csv"
 pub const instructions = "instructions.txt"
+pub const labels = "labels.html"
 
 pub fn bin_table(run: Int, pass: Int) -> Text { "run-{run}-pass-{pass}.csv" }

@@ -14,6 +14,7 @@ pub fn text(plan: Plan) -> Text {
     stack around, and feed all of one bin before the next.
 
     Start each pass with empty bins. Set aside any letter that isn't in the table.
+    Every tray has a label in {file_names.labels}.
 
     """
 

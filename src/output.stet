@@ -1,6 +1,7 @@
 // Gathers the files that a plan is written to.
 import ./file_names
 import ./instructions
+import ./labels
 import ./plan { Plan }
 import ./tables
 
@@ -10,6 +11,7 @@ pub fn files(plan: Plan) -> List<File> {
   var files: List<File> = [
     File { name: file_names.addresses, text: tables.addresses(plan.runs) },
     File { name: file_names.instructions, text: instructions.text(plan) },
+    File { name: file_names.labels, text: labels.page(plan.runs).text() },
   ]
 
   for run_index, run in plan.runs {

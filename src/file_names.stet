@@ -5,3 +5,4 @@ pub const instructions = "instructions.txt"
 pub const labels = "labels.html"
 
 pub fn bin_table(run: Int, pass: Int) -> Text { "run-{run}-pass-{pass}.csv" }
+pub fn deck(run: Int) -> Text { "run-{run}-deck.csv" }

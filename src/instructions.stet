@@ -35,6 +35,7 @@ fn run_section(number: Int, run: Run) -> Text {
   size =
     "{run.stop_count().with_noun("stop", "stops")}, {run.passes.size.with_noun("pass", "passes")}"
   var out = "\n\nRUN {number}: {size}\n"
+  out.add("To test it, feed {file_names.deck(number)}. Its places should come out as 1, 2, 3...\n")
   for index, pass in run.passes {
     feed = if index == 0 {
       "this run's mail, in any order"

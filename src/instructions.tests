@@ -8,6 +8,7 @@ test "a run's instructions go around a reserved bin, and say where to split a sh
   expect not text(plan).contains("separate the mail")
   expect run_section(1, plan.runs[0]).trim() == """
     RUN 1: 8 stops, 2 passes
+    To test it, feed run-1-deck.csv. Its places should come out as 1, 2, 3...
 
     Pass 1
       Load the table run-1-pass-1.csv

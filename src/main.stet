@@ -11,10 +11,15 @@ import ./plan { Plan, Refusal }
 data Options { command: Command }
 
 type Command =
-  | check(plan: cli.File)                    // check a plan, and list its runs
-  | write(plan: cli.File, folder: cli.File)  // write a plan's files to a new or empty folder
+  | check(plan: cli.File)                           // check a plan, and list its runs
+  | write(plan: cli.File, folder: cli.File, Write)  // write a plan's files to a new or empty folder
+
+data Write {
+  seed: Int = 1,  // choose another shuffle for the test decks
+}
 
 Options is cli.Cli { command as "COMMAND" }
+Write is cli.Cli { seed as "--seed N" }
 
 type Failure = unreadable(io.Error) | refused(file: Text, Refusal) | unwritable(Text)
 
@@ -46,9 +51,9 @@ fn save(folder: cli.File, files: [output.File]) {
 fn run(command: Command) {
   match command {
     :check(file) => print(load(file).summary())
-    :write(file, folder) => {
+    :write(file, folder, write) => {
       loaded = load(file)
-      save(folder, output.files(loaded))
+      save(folder, output.files(loaded, write.seed))
       print(loaded.summary())
     }
   }

@@ -65,6 +65,17 @@ test "write saves a table for each pass of each run" with scenarios {
   })
 }
 
+test "the seed decides the shuffle" with scenarios {
+  with_tool(() => {
+    for arguments in ["a", "b --seed 1", "c --seed 2"] {
+      expect run_command("write town {arguments}").exit_code == 0
+    }
+
+    expect read_file("a/run-1-deck.csv") == read_file("b/run-1-deck.csv")
+    expect read_file("a/run-1-deck.csv") != read_file("c/run-1-deck.csv")
+  })
+}
+
 test "a refused plan writes nothing" with scenarios {
   with_tool(() => {
     write_file("bad", "{example}at 3 Mill Lane")

@@ -1,0 +1,33 @@
+// A test deck for a run: a card for each address, shuffled.
+import csv
+import random
+import ./runs { Delivery }
+
+// Lists the cards in the order to feed them. After a correct sort, their places read 1, 2, 3 and
+// so on, so the result can be checked by eye.
+pub fn shuffled(deliveries: [Delivery], edit rng: random.Rng) -> Text {
+  cards = shuffle(deliveries, edit rng)
+
+  // The machine leaves cards for the same stop in the order they were fed, as this sort does.
+  var sorted = List.filled_by(cards.size, card => card), places = List.filled(cards.size, 0)
+  sorted.sort_by_int(card => cards[card].index)
+  for place, card in sorted { places[card] = place + 1 }
+
+  var out = csv.Writer.for_programs(',', line_ending: :lf)
+  out.write_row(["street", "house", "route", "stop", "place"])
+  for at, card in cards {
+    out.write_row([card.street, card.house, card.route, "{card.stop}", "{places[at]}"])
+  }
+
+  out.take_text()
+}
+
+// A small deck may come out in order by chance. That would test nothing, so it's shuffled again.
+fn shuffle(deliveries: [Delivery], edit rng: random.Rng) -> List<Delivery> {
+  has_one_stop = deliveries.all(delivery => delivery.index == deliveries[0].index)
+  var cards = copy deliveries
+  loop {
+    rng.shuffle(edit cards)
+    if has_one_stop or not cards.map(card => card.index).is_sorted() { return cards }
+  }
+}

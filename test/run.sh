@@ -22,6 +22,14 @@ printf 'bins 4\nroute A\nodd 1 to 9 Elm St\n' > town
 expect_exit 0 "$PROGRAM" check town
 expect_text out 'Run 1: 5 stops, 2 passes'
 
+expect_exit 0 "$PROGRAM" write town plans
+printf '%s\n' addresses.csv instructions.txt labels.html run-1-deck.csv run-1-pass-1.csv \
+  run-1-pass-2.csv > expected
+LC_ALL=C ls -A plans | diff expected -
+
+expect_exit 3 "$PROGRAM" write town plans
+expect_text err 'already exists'
+
 printf 'at 3 Elm St\n' | cat town - > overlapping
 expect_exit 1 "$PROGRAM" check overlapping
 expect_text err 'overlapping:4: this stretch overlaps the one on line 3'

@@ -38,7 +38,7 @@ pub fn parse(text: Str) -> PlanFile {
   PlanFile { machine: built, routes: reader.routes }
 }
 
-// Returns none for a blank line or a comment. Within a line, only a # that stands alone begins a
+// Returns none for a blank line or a comment. Within a line, a # before a digit doesn't begin a
 // comment, since a name may be County Road #5.
 fn split_line(number: Int, typed: Str) -> Line? {
   words = spelling.words(typed)
@@ -47,7 +47,8 @@ fn split_line(number: Int, typed: Str) -> Line? {
     fail Problem { line: number, message: "this line has a control character" }
   }
 
-  end = words.find("#") else words.size
+  end = words.find_where(word => word.starts_with("#") and word.get(1) is not some('0'..='9'))
+    else words.size
   Line { number, keyword: words[0].lower_ascii(), rest: words[1..end] }
 }
 
@@ -103,11 +104,22 @@ fn Reader.add_stretch(edit self, line: Line, houses: Houses, street_words: [Text
   name = street_words.join(" ")
   key = spelling.name_key(name)
   if key.is_empty() { fail line.problem("this stretch has no street") }
+  if has_exception(street_words) { fail line.problem("an exception needs a line of its own") }
   route.stretches.push(Stretch {
     line: line.number,
     street: @streets.get_or_insert(key, name),
     houses,
   })
+}
+
+// Taken as part of the name, "skip 13" would make a new street, and might hide an overlap.
+fn has_exception(street_words: [Text]) -> Bool {
+  for at in 1..street_words.size - 1 {
+    is_keyword = street_words[at].lower_ascii() is "skip" | "add" | "together" | "except"
+    if is_keyword and street_words[at + 1][0].is_digit() { return true }
+  }
+
+  false
 }
 
 fn Reader.add_exception(edit self, line: Line, change: Change) {

@@ -11,7 +11,7 @@ test "every kind of line is read" {
         skip 3,5
         add 7a 7b before 7
         together 1 9
-      at 02b Mill Lane
+      at 02b Mill Lane #the old forge
     """)
 
   expect file.machine.bin_count == 12 and file.machine.max_passes == 2
@@ -73,6 +73,9 @@ test "a mistake in a route is refused" {
 test "a mistake in an exception is refused" {
   expect refusal("route A\nat 1 Elm St\nroute B\nskip 1")
     == "4: skip has to come after the stretch that it changes"
+  expect refusal("route A\nodd 1 to 9 Elm St{each(" skip 3", ", except 3, 5")}")
+    == "2: an exception needs a line of its own"
+  expect refusal("bins 2\nroute A\nat 1 Old Skip Lane") == "accepted"
   expect refusal("skip ,") == `1: expected "skip HOUSE..."`
   expect refusal("add 1A to 1F after 1") == `1: "to" isn't a house, such as 12, 12A or 7/2`
   expect refusal(each("add 1A", "add after 1", "add 1A near 1"))

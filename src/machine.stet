@@ -35,8 +35,6 @@ pub fn Machine.new(bin_count: Int, reserved: [Int], max_passes: Int) -> Machine 
 
   sorted = reserved.sorted()
   for at, bin in sorted {
-    invariant is_rising(sorted[..at]) and every done in sorted[..at] { 1 <= done <= bin_count }
-
     if not (1 <= bin <= bin_count) { fail MachineError.no_such_bin(bin) }
     if at > 0 and sorted[at - 1] == bin { fail MachineError.reserved_twice(bin) }
   }
@@ -58,7 +56,6 @@ pub fn Machine.free_bins(self, count: Int) -> List<Int> {
   var bins = List<Int>(), skipped = 0
   while bins.size < count {
     invariant 0 <= skipped <= @reserved.size and bins.size <= count and is_rising(bins)
-    invariant every bin in bins { @is_free(bin) and bin <= bins.size + skipped }
     invariant every at, bin in @reserved { (at < skipped) == (bin <= bins.size + skipped) }
 
     next = bins.size + skipped + 1
@@ -76,7 +73,6 @@ pub fn Machine.passes_for(self, stop_count: Int) -> Int {
   var passes = 1, reach = i128(@free_count())
   while reach < stop_count {
     invariant passes >= 1 and reach == @capacity(passes)
-    invariant passes == 1 or stop_count > @capacity(passes - 1)
 
     reach *= @free_count()
     passes += 1

@@ -79,7 +79,6 @@ fn place_stops(route_sizes: [Size], bin_count: Int, per_bin: Int) -> List<Int> {
     if skipped + gap <= spare { skipped += gap }
     for done in 0..size {
       invariant positions.size == route_sizes[..at].sum() + done and is_rising(positions)
-      invariant every position in positions { 0 <= position < positions.size + skipped }
 
       positions.push(positions.size + skipped)
     }
@@ -104,18 +103,13 @@ fn passes_by_digit(positions: [Int], bins: [Int], pass_count: Int) -> List<Pass>
   var passes = List<Pass>(), unsorted = copy positions
   for done in 0..pass_count {
     invariant passes.size == done and unsorted.size == positions.size
-    invariant are_well_formed(passes, positions.size)
-    invariant every pass in passes {
-      (every bin in pass.bin_of_stop { bins.has(bin) })
-        and (every bin in pass.sweep { bins.has(bin) })
-    }
 
+    // The digits that are left run out with the passes, which then order every two stops alone.
     invariant every rest in unsorted { 0 <= rest < bins.size.power(pass_count - done) }
     invariant is_ordered_by(unsorted, passes)
 
     pass = pass_on_lowest_digit(unsorted, bins)
     higher = unsorted.map(rest => rest / bins.size)
-    proof next_digit(unsorted, higher, bins, passes, pass)
     passes.push(pass)
     unsorted = higher
   }

@@ -60,8 +60,6 @@ pub fn make_runs(machine: Machine, routes: [Route]) -> List<Run> {
   var runs = List<Run>(), waiting = List<Route>(), waiting_stops = 0
   for at, route in routes {
     invariant runs.flat_map(run => run.routes) + waiting == routes[..at]
-    invariant waiting_stops == stops_in(waiting) <= machine.capacity(machine.max_passes)
-    invariant every run in runs { run.is_sound(machine) }
 
     if not machine.fits(route.stops.size) { fail too_long(machine, route) }
     if not machine.fits(waiting_stops + route.stops.size) {

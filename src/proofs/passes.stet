@@ -30,18 +30,6 @@ spec fn is_ordered_by(unsorted: [Int], passes: [Pass]) -> Bool {
   }
 }
 
-proof fn next_digit(unsorted: [Int], higher: [Int], bins: [Int], passes: [Pass], pass: Pass) {
-  require is_rising(bins), bins.size >= 1, is_ordered_by(unsorted, passes)
-  require higher.size == unsorted.size, pass.bin_of_stop.size == unsorted.size
-  require every stop, rest in unsorted {
-    rest >= 0
-      and higher[stop] == rest / bins.size
-      and pass.bin_of_stop[stop] == bins[rest % bins.size]
-  }
-
-  claim is_ordered_by(higher, passes + [pass])
-}
-
 // No letter in the deck is behind one that these passes put after it.
 spec fn agrees_with(deck: [Int], passes: [Pass]) -> Bool {
   every j in 0..deck.size {

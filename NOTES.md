@@ -17,3 +17,27 @@
 4. No run takes more passes than its stops require, or more than I allow.
 5. Every route is in exactly one run, whole.
 6. I never get half a set of files, or a mix of two plans, and no file of mine is overwritten.
+
+## Other rules
+- Street and route names are the same whatever their case, spacing, periods and commas. The files
+  use a street's first spelling. Abbreviations aren't expanded, so Elm St isn't Elm Street.
+- Two streets with the same name need different names in the plan, such as Elm Street, Upper Town.
+- A house begins with a digit. Its letters become capitals and its leading zeros are dropped, so
+  012a is 12A.
+- Both ends of an odd or even stretch have to be on that side.
+- Exceptions apply in the order they're written, each on its own line. One that names a house that
+  isn't in its stretch is refused, as is adding a house that's already there.
+- A skipped house that no other stretch has is in no table.
+- A list of houses or bins may have commas, keywords may be in any case, and indenting is optional.
+- A word that begins with # starts a comment, unless it's within a line and a digit follows, as in
+  County Road #5.
+- A machine needs two free bins. A route needs a stop, and a name of its own.
+- Only the first mistake in a plan is reported, but overlaps are listed together.
+- A run ends only when the next route wouldn't fit, and takes at least one pass.
+- The lowest free bins are used first. Bins are shared out by stops, and not by volume of mail.
+- In the last pass, each route in turn starts a new bin if the run still has room for that. A bin
+  that routes share is split by hand, and each part has its own tray and label.
+- Letters for one stop stay in the order they were fed.
+- A test deck with two or more stops is never already in order. The same plan and seed give the
+  same files, and the seed is 1 unless it's given.
+- The folder that holds the output folder has to exist.

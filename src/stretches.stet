@@ -49,7 +49,10 @@ fn Walk.numbers(self) -> List<Int> {
     }
   }
 
-  claim every at in 1..result.size { (result[at - 1] < result[at]) == (@from < @to) }
+  claim every number in result { number >= 0 }
+  claim every at in 1..result.size {
+    if @from < @to { result[at - 1] < result[at] } else { result[at - 1] > result[at] }
+  }
 
   stride = if @from < @to { @side.step } else { -@side.step }
   List.filled_by(@step_count() + 1, at => @from + at * stride)

@@ -1,60 +1,11 @@
 // Acts as the operator and the machine, who have only the written files to go by. The order that's
 // expected is worked out here from the generated town, without the program's code.
 import csv
+import ./towns { Block }
 
 type FewBins = Int where 2 <= it <= 5
 type LowBin = Int where 1 <= it <= 4
-type HouseCount = Int where 1 <= it <= 9
-type Oddity = ordinary | skip_first | add_at_end | join_ends
-
-data Block {
-  starts_route: Bool,
-  is_odd: Bool,
-  is_backward: Bool,
-  house_count: HouseCount,
-  exception: Oddity,
-}
-
-// `stops` has the addresses at each stop of the town, in delivery order.
-data Town { text: Text = "", stops: List<List<Text>> = [], route_of_stop: List<Int> = [] }
-
-fn town_of(blocks: [Block]) -> Town {
-  var town = Town {}, route = 0, blocks_in_route = 0
-  for index, block in blocks {
-    // Three blocks have at most 30 stops, which fit in 5 passes on the smallest machine.
-    if index == 0 or block.starts_route or blocks_in_route == 3 {
-      route += 1
-      blocks_in_route = 0
-      town.text.add("route {route}\n")
-    }
-
-    blocks_in_route += 1
-    var houses =
-      List.filled_by(block.house_count, at => "{2 * at + (if block.is_odd { 1 } else { 2 })}")
-    if block.is_backward { houses.reverse() }
-    first = copy houses[0]
-    last = copy houses[houses.size - 1]
-    town.text.add("{if block.is_odd { "odd" } else { "even" }} {first} to {last} Street {index}\n")
-
-    var stops = houses.map(house => List.filled(1, "{house} Street {index}"))
-    if block.exception is :add_at_end {
-      town.text.add("add {last}A after {last}\n")
-      stops.push(["{last}A Street {index}"])
-    } else if block.exception is :skip_first and stops.size > 1 {
-      town.text.add("skip {first}\n")
-      _ = stops.remove(0)
-    } else if block.exception is :join_ends and stops.size > 1 {
-      town.text.add("together {first} {last}\n")
-      _ = stops.pop()
-      stops[0].push("{last} Street {index}")
-    }
-
-    town.route_of_stop.grow_by(stops.size, route)
-    town.stops.append(stops)
-  }
-
-  town
-}
+type SparePasses = Int where 0 <= it <= 4
 
 fn number(text: Str) -> Int { text.to_int() else panic("not a number: {text}") }
 
@@ -109,26 +60,29 @@ test "following the written instructions sorts any mail, in the fewest passes" (
   others: List<Block>,
   free_count: FewBins,
   reserved: Set<LowBin>,
+  spare_passes: SparePasses,
   picks: List<u16>,
   seed: Int,
 ) {
-  town = town_of([first] + others)
+  town = towns.town_of([first] + others)
   bin_count = max(free_count + reserved.size, 4)
   free_bins =
     List.filled_by(bin_count, at => at + 1).filter(bin => not reserved.any(other => other == bin))
-  var machine = "bins {bin_count}\npasses {if free_bins.size == 2 { 5 } else { 4 }}\n"
+  max_passes = town.least_passes(free_bins.size) + spare_passes
+  var machine = "bins {bin_count}\npasses {max_passes}\n"
   for bin in reserved { machine.add("reserve {bin}\n") }
-  written = files(Plan.from_text(machine + town.text), seed)
+  written = files(Plan.from_text(town.plan_text(machine)), seed)
 
-  addresses = town.stops.flat_map(stop => stop)
+  addresses = town.addresses()
   run_of = column(contents(written, "addresses.csv"), "run")
   route_of = column(contents(written, "addresses.csv"), "route")
+  number_of = column(contents(written, "addresses.csv"), "stop")
   expect run_of.keys() == addresses
   var stop_of = Map<Text, Int>()
   for at, stop in town.stops {
-    for address in stop {
+    for address in stop.addresses {
       stop_of[address] = at
-      expect route_of[address] == town.route_of_stop[at]
+      expect route_of[address] == stop.route and number_of[address] == stop.number
     }
   }
 
@@ -141,14 +95,18 @@ test "following the written instructions sorts any mail, in the fewest passes" (
       operate(written, section, mail.filter(letter => run_of[letter] == run), free_bins)
     )
 
-    place_of = column(contents(written, "run-{run}-deck.csv"), "place")
+    deck = contents(written, "run-{run}-deck.csv")
+    expect column(deck, "route").all((card, route) => route == route_of[card])
+    expect column(deck, "stop").all((card, stop) => stop == number_of[card])
+    place_of = column(deck, "place")
     cards = operate(written, section, place_of.keys(), free_bins)
     expect cards.sorted() == addresses.filter(address => run_of[address] == run).sorted()
     expect cards.map(card => stop_of[card]).is_sorted()
     expect cards.map(card => place_of[card]) == List.filled_by(cards.size, at => at + 1)
 
-    stop_count = town.stops.count(stop => run_of[stop[0]] == run)
+    stop_count = town.stops.count(stop => run_of[stop.addresses[0]] == run)
     pass_count = section.count("\nPass ")
+    expect pass_count <= max_passes
     expect pass_count == 1 or Int(free_bins.size).pow(pass_count - 1) < stop_count
   }
 

@@ -1,4 +1,5 @@
 import tasks
+import ./towns { Block }
 
 const example: Str = embed "../examples/millbrook.plan"
 
@@ -17,6 +18,39 @@ test "a long stretch is accepted if its exceptions make it fit" {
 test "another spelling doesn't hide an overlap" {
   stretches = "odd 1 to 3 Elm St\nadd 3A after 3\n{each("at 003 elm  st.", "at 3a ELM ST")}"
   expect Plan.from_text("bins 9\nroute A\n{stretches}") fails Refusal { .. }
+}
+
+// Returns the lines that a plan is refused for, which are none if it's accepted.
+fn refused_lines(text: Str) -> List<Int> {
+  _ = Plan.from_text(text) catch e { return e.problems.map(problem => problem.line else 0) }
+  []
+}
+
+test "a town is refused for each pair of stretches that overlap, and otherwise accepted" (
+  first: Block,
+  others: List<Block>,
+) {
+  town = towns.town_of([first] + others, may_overlap: true)
+  var first_line_of = Map<Text, Int>(), pairs = List<(Int, Int)>()
+  for stop in town.stops {
+    for address in stop.addresses {
+      first_line = first_line_of.get_or_insert(address, stop.line)
+      if first_line != stop.line { _ = pairs.push_unique((first_line, stop.line)) }
+    }
+  }
+
+  expect refused_lines(town.plan_text("bins 99")) == pairs.map(pair => pair.1)
+}
+
+test "a town is accepted with just enough passes, and refused with one fewer" (
+  first: Block,
+  others: List<Block>,
+) {
+  town = towns.town_of([first] + others)
+  free_count = each(2, 3)
+  passes = town.least_passes(free_count)
+  expect refused_lines(town.plan_text("bins {free_count}\npasses {passes}")) == []
+  expect refused_lines(town.plan_text("bins {free_count}\npasses {passes - 1}")).size == 1
 }
 
 // Changes one byte of a valid plan, or cuts the plan short there.

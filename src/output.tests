@@ -1,7 +1,7 @@
 // Acts as the operator and the machine, who have only the written files to go by. The order that's
 // expected is worked out here from the generated town, without the program's code.
 import csv
-import ./towns { Block }
+import ./towns { Block, Town }
 
 type FewBins = Int where 2 <= it <= 5
 type LowBin = Int where 1 <= it <= 4
@@ -25,63 +25,107 @@ fn column(text: Str, name: Str) -> Map<Text, Int> {
   values
 }
 
-// Follows one run's part of the instructions, and returns the letters as they come out.
-fn operate(
-  written: [File],
-  section: Str,
-  take letters: List<Text>,
-  free_bins: [Int],
-) -> List<Text> {
-  var bin_of = Map<Text, Int>(), bins = Map<Int, List<Text>>()
+// What came out of one bin.
+data Stack { bin: Int, letters: List<Text> }
+
+// Follows one run's part of the instructions, and returns the stacks that each pass leaves, in the
+// order in which they're emptied.
+fn operate(written: [File], section: Str, mail: [Text], free_bins: [Int]) -> List<List<Stack>> {
+  var bin_of = Map<Text, Int>(), bins = Map<Int, List<Text>>(), passes = List<List<Stack>>()
   for line in section.lines() {
     if line.strip_prefix("  Load the table ") is some(name) {
       bin_of = column(contents(written, name), "bin")
       expect bin_of.all((_, bin) => free_bins.has(bin))
-    } else if line.starts_with("  Feed ") {
-      bins.clear()
-      for letter in letters { bins.get_or_insert(bin_of[letter], []).push(letter) }
-      letters.clear()
-    } else if line.strip_prefix("  Empty these bins into trays, in this order: ") is some(list) {
-      for item in list.split_text(", ") {
-        (from, to) = item.cut_text(" to ")
-        for bin in number(from)..=number(to else from) {
-          expect free_bins.has(bin)
-          if bins.swap_remove(bin) is some(stack) { letters.append(stack) }
-        }
+    } else if line.strip_prefix("  Feed ") is some(feed) {
+      var letters = copy mail
+      if feed != "this run's mail, in any order." {
+        expect feed == "the trays from pass {passes.size}, in the order in which you emptied them."
+        letters = last_out(passes)
       }
+
+      for letter in letters { bins.get_or_insert(bin_of[letter], []).push(letter) }
+    } else if line.strip_prefix("  Empty these bins into trays, in this order: ") is some(list) {
+      emptied = bins_in(list)
+      expect emptied.all(bin => free_bins.has(bin))
+      passes.push(emptied.map(bin => Stack { bin, letters: bins.swap_remove(bin) else [] }))
+      expect bins.is_empty()
     }
   }
 
-  letters
+  passes
 }
 
-test "following the written instructions sorts any mail, in the fewest passes" (
+fn last_out(passes: [List<Stack>]) -> List<Text> {
+  passes[passes.size - 1].flat_map(stack => stack.letters)
+}
+
+fn bins_in(list: Str) -> List<Int> {
+  var bins = List<Int>()
+  for item in list.split_text(", ") {
+    (from, to) = item.cut_text(" to ")
+    for bin in number(from)..=number(to else from) { bins.push(bin) }
+  }
+
+  bins
+}
+
+// A town, and the files that were written for it. `stop_of` is an index in the town's stops.
+data Office {
+  town: Town,
+  free_bins: List<Int>,
+  max_passes: Int,
+  written: List<File>,
+  stop_of: Map<Text, Int>,
+  run_of: Map<Text, Int>,
+}
+
+data Setup {
   first: Block,
   others: List<Block>,
   free_count: FewBins,
   reserved: Set<LowBin>,
   spare_passes: SparePasses,
-  picks: List<u16>,
   seed: Int,
-) {
-  town = towns.town_of([first] + others)
-  bin_count = max(free_count + reserved.size, 4)
-  free_bins =
-    List.filled_by(bin_count, at => at + 1).filter(bin => not reserved.any(other => other == bin))
-  max_passes = town.least_passes(free_bins.size) + spare_passes
-  var machine = "bins {bin_count}\npasses {max_passes}\n"
-  for bin in reserved { machine.add("reserve {bin}\n") }
-  written = files(Plan.from_text(town.plan_text(machine)), seed)
+}
 
-  addresses = town.addresses()
+fn Office.new(setup: Setup) -> Office {
+  town = towns.town_of([setup.first] + setup.others)
+  bin_count = max(setup.free_count + setup.reserved.size, 4)
+  free_bins = List
+    .filled_by(bin_count, at => at + 1)
+    .filter(bin => not setup.reserved.any(other => other == bin))
+  max_passes = town.least_passes(free_bins.size) + setup.spare_passes
+  var machine = "bins {bin_count}\npasses {max_passes}\n", stop_of = Map<Text, Int>()
+  for bin in setup.reserved { machine.add("reserve {bin}\n") }
+  for at, stop in town.stops {
+    for address in stop.addresses { stop_of[address] = at }
+  }
+
+  written = files(Plan.from_text(town.plan_text(machine)), setup.seed)
   run_of = column(contents(written, "addresses.csv"), "run")
+  Office { town, free_bins, max_passes, written, stop_of, run_of }
+}
+
+// Returns each run's part of the instructions.
+fn Office.sections(self) -> List<Text> {
+  contents(@written, "instructions.txt").split_text("\nRUN ").map(part => copy part)[1..]
+}
+
+fn Office.addresses_of(self, run: Int) -> List<Text> {
+  @town.addresses().filter(address => @run_of[address] == run)
+}
+
+test "following the written instructions sorts any mail, in the fewest passes" (
+  setup: Setup,
+  picks: List<u16>,
+) {
+  Office { town, free_bins, max_passes, written, stop_of, run_of } = Office(setup)
+  addresses = town.addresses()
   route_of = column(contents(written, "addresses.csv"), "route")
   number_of = column(contents(written, "addresses.csv"), "stop")
   expect run_of.keys() == addresses
-  var stop_of = Map<Text, Int>()
-  for at, stop in town.stops {
+  for stop in town.stops {
     for address in stop.addresses {
-      stop_of[address] = at
       expect route_of[address] == stop.route and number_of[address] == stop.number
     }
   }
@@ -91,15 +135,14 @@ test "following the written instructions sorts any mail, in the fewest passes" (
   var delivered = List<Text>()
   for run, section in contents(written, "instructions.txt").split_text("\nRUN ").list() {
     if run == 0 { continue }
-    delivered.append(
-      operate(written, section, mail.filter(letter => run_of[letter] == run), free_bins)
-    )
+    run_mail = mail.filter(letter => run_of[letter] == run)
+    delivered.append(last_out(operate(written, section, run_mail, free_bins)))
 
     deck = contents(written, "run-{run}-deck.csv")
     expect column(deck, "route").all((card, route) => route == route_of[card])
     expect column(deck, "stop").all((card, stop) => stop == number_of[card])
     place_of = column(deck, "place")
-    cards = operate(written, section, place_of.keys(), free_bins)
+    cards = last_out(operate(written, section, place_of.keys(), free_bins))
     expect cards.sorted() == addresses.filter(address => run_of[address] == run).sorted()
     expect cards.map(card => stop_of[card]).is_sorted()
     expect cards.map(card => place_of[card]) == List.filled_by(cards.size, at => at + 1)
@@ -108,7 +151,105 @@ test "following the written instructions sorts any mail, in the fewest passes" (
     pass_count = section.count("\nPass ")
     expect pass_count <= max_passes
     expect pass_count == 1 or Int(free_bins.size).pow(pass_count - 1) < stop_count
+    expect section.starts_with("{run}: {stop_count.with_commas()} stop")
+      and section.contains("feed run-{run}-deck.csv")
   }
 
   expect delivered == mail.sorted_by(letter => stop_of[letter])
+}
+
+// One route's mail from one bin of the last pass.
+data FilledTray { bin: Int, route: Int, starts_bin: Bool, stops: Text, addresses: Text }
+
+// Splits each stack where the route changes, and notes what's really in each part.
+fn Office.fill_trays(self, stacks: [Stack]) -> List<FilledTray> {
+  var trays = List<FilledTray>()
+  for stack in stacks {
+    stops = stack.letters.map(letter => @town.stops[@stop_of[letter]])
+    for at, part in stops.chunks_by(stop => stop.route) {
+      (first, last) = (part[0], part[part.size - 1])
+      is_one = first == last
+      trays.push(FilledTray {
+        bin: stack.bin,
+        route: first.route,
+        starts_bin: at == 0,
+        stops: if is_one { "stop {first.number}" } else { "stops {first.number} to {last.number}" },
+        addresses: if is_one {
+          first.addresses[0]
+        } else {
+          "{first.addresses[0]} to {last.addresses[0]}"
+        },
+      })
+    }
+  }
+
+  trays
+}
+
+// Returns a tray's place among its route's, such as "2 of 3".
+fn turn(trays: [FilledTray], at: Int) -> Text {
+  route = trays[at].route
+  "{trays[..=at].count(tray => tray.route == route)} of {trays.count(tray => tray.route == route)}"
+}
+
+// Returns the words on each label of the page.
+fn labels_on(page: Str) -> List<Text> {
+  page.split_text("<div").list()[1..].map(label => {
+    pieces = label.cut_text("</div>").0.split('<').map(piece => copy piece.cut('>').1 else "")
+    squeezed(pieces.join("").replace("&#39;", "'"))
+  })
+}
+
+fn squeezed(text: Str) -> Text { text.words().list().join(" ") }
+
+test "the labels and the list of trays say what each bin holds, and shared bins are announced" (
+  setup: Setup,
+) {
+  office = Office(setup)
+  var labels = List<Text>()
+  for index, section in office.sections() {
+    run = index + 1
+
+    // With a letter for every address, a bin that stays empty shouldn't be listed.
+    passes = operate(office.written, section, office.addresses_of(run).reversed(), office.free_bins)
+    expect passes.all(stacks => stacks.all(stack => not stack.letters.is_empty()))
+    for pass in 1..passes.size {
+      stacks = passes[pass - 1]
+      for at, stack in stacks {
+        reload = "Reload {at + 1} of {stacks.size} Feed into pass {pass + 1}. Not for delivery."
+        labels.push("Run {run}, pass {pass}, bin {stack.bin} {reload}")
+      }
+    }
+
+    trays = office.fill_trays(passes[passes.size - 1])
+    var rows = List<Text>(), splits = List<Text>()
+    for at, tray in trays {
+      (place, holds) = (turn(trays, at), "{tray.stops} {tray.addresses}")
+      source = "Run {run}, pass {passes.size}, bin {tray.bin}"
+      labels.push("{source} Route {tray.route} Tray {place}, {holds}")
+      rows.push("Bin {tray.bin} Route {tray.route}, tray {place} {holds}")
+      if not tray.starts_bin {
+        splits.push("Bin {tray.bin} is shared. Start a new tray where route {tray.route} begins.")
+      }
+    }
+
+    listed = section.cut_text("The mail is now in delivery order:\n").1 else ""
+    expect listed.trim().lines().map(line => squeezed(line)) == rows + splits
+  }
+
+  expect labels_on(contents(office.written, "labels.html")) == labels
+}
+
+test "the instructions name the reserved bins, and say when mail has to be separated" (
+  setup: Setup,
+) {
+  office = Office(setup)
+  lines = contents(office.written, "instructions.txt").lines()
+  reserved = lines.filter_map(line => line.strip_prefix("Reserved bins, which no table uses: "))
+  expect reserved.flat_map(list => bins_in(list)) == setup.reserved.map(bin => Int(bin)).sorted()
+
+  run_count = Set.of(office.run_of.values()).size
+  expect office.sections().size == run_count
+  expect lines.any(line => line.starts_with("First separate the mail into its {run_count} runs."))
+    == (run_count > 1)
 }

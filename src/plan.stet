@@ -1,8 +1,8 @@
 // Makes a whole plan from the planner's file. Everything that's written is written from a Plan.
 import ./machine { Machine }
-import ./plan_file
+import ./plan_file { PlanFile }
 import ./problem { Problem }
-import ./routes { Description }
+import ./routes { Description, Route }
 import ./runs { Run }
 
 pub type Plan { pub readonly machine: Machine, pub readonly runs: List<Run> }
@@ -11,18 +11,39 @@ pub type Plan { pub readonly machine: Machine, pub readonly runs: List<Run> }
 
 pub data Refusal { problems: List<Problem> }
 
+pub spec fn Plan.routes(self) -> [Route] { @runs.flat_map(run => run.routes) }
+
 // Fails with the first mistake in the file, or with all of its overlaps.
 pub fn Plan.from_text(text: Str) -> Plan {
-  {
-    file = plan_file.parse(text)
-    for description in file.routes { refuse_huge_stretches(file.machine, description) }
-    expanded = file.routes.map(description => description.expand())
-    overlaps = routes.find_overlaps(expanded)
-    if not overlaps.is_empty() { fail Refusal { problems: overlaps } }
-    Plan { machine: file.machine, runs: runs.make_runs(file.machine, expanded) }
-  } catch Problem(mistake) {
-    fail Refusal { problems: [mistake] }
+  // The plan is for the machine and the routes that were read. Reading them is only tested.
+  claim if succeeds { plan_file.parse(text) returns file and result.follows(file) }
+
+  Plan.of(plan_file.parse(text)) catch Problem(mistake) { fail Refusal { problems: [mistake] } }
+}
+
+// True if the plan has the file's machine, and its routes in order, each with all of the addresses
+// that it describes and no others.
+spec fn Plan.follows(self, file: PlanFile) -> Bool {
+  @machine == file.machine and @routes().size == file.routes.size and every at, route in @routes() {
+    route.name == file.routes[at].name and every street: Text {
+      every house: Text {
+        route.serves(street, house) == file.routes[at].describes(street, house)
+      }
+    }
   }
+}
+
+fn Plan.of(file: PlanFile) -> Plan {
+  claim if succeeds { result.follows(file) }
+  claim if succeeds {
+    result.routes() == file.routes.map(description => description.expand())
+  }
+
+  for description in file.routes { refuse_huge_stretches(file.machine, description) }
+  expanded = file.routes.map(description => description.expand())
+  overlaps = routes.find_overlaps(expanded)
+  if not overlaps.is_empty() { fail Refusal { problems: overlaps } }
+  Plan { machine: file.machine, runs: runs.make_runs(file.machine, expanded) }
 }
 
 // This comes before expanding, so that a mistyped number gets a message and doesn't fill the

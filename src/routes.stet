@@ -8,7 +8,26 @@ pub data Route { line: Int, name: Text, stops: List<Stop> } where stops.size >= 
 // An address, with the line of the stretch that has it.
 pub data Listing { line: Int, street: Text, house: Text }
 
+// True if the planner gave this address to this route.
+pub spec fn Description.describes(self, street: Text, house: Text) -> Bool {
+  any stretch in @stretches { stretch.street == street and stretch.describes(house) }
+}
+
+pub spec fn Route.serves(self, street: Text, house: Text) -> Bool {
+  any stop in @stops { stop.street == street and stop.houses.has(house) }
+}
+
 pub fn Description.expand(self) -> Route {
+  claim if succeeds {
+    result.name == @name and result.stops == @stretches.flat_map(stretch => stretch.stops())
+  }
+
+  claim if succeeds {
+    every street: Text {
+      every house: Text { result.serves(street, house) == @describes(street, house) }
+    }
+  }
+
   stops = @stretches.flat_map(stretch => stretch.stops())
   if stops.is_empty() {
     fail Problem { line: @line, message: "route {@name} has no stops" }

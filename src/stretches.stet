@@ -64,6 +64,44 @@ pub spec fn has_house(stops: [Stop], house: Text) -> Bool {
   any stop in stops { stop.houses.has(house) }
 }
 
+// True if each stop that has `first` comes before each that has `second`.
+pub spec fn comes_before(stops: [Stop], first: Text, second: Text) -> Bool {
+  every i, earlier in stops {
+    every j, later in stops {
+      if earlier.houses.has(first) and later.houses.has(second) { i < j }
+    }
+  }
+}
+
+// True if the change gives this house a place of its own choosing.
+pub spec fn Change.moves(self, house: Text) -> Bool {
+  match self {
+    :skip(_) => false
+    :add(houses, _, _) => houses.has(house)
+    :together(_, others) => others.has(house)
+  }
+}
+
+// True if the walk reaches `first` sooner than `second`.
+pub spec fn Houses.reaches_sooner(self, first: Text, second: Text) -> Bool {
+  self is :walk(walk)
+    and parsed_int(first) is some(a)
+    and parsed_int(second) is some(b)
+    and if walk.from < walk.to { a < b } else { a > b }
+}
+
+pub spec fn keeps_walking_order(stops: [Stop], houses: Houses, exceptions: [Exception]) -> Bool {
+  every first: Text {
+    every second: Text {
+      is_moved =
+        exceptions.any(exception => exception.change.moves(first) or exception.change.moves(second))
+      if houses.reaches_sooner(first, second) and not is_moved {
+        comes_before(stops, first, second)
+      }
+    }
+  }
+}
+
 // True if each stop is on the stretch's street, and has a house.
 pub spec fn Stretch.are_own_stops(self, stops: [Stop]) -> Bool {
   every stop in stops { stop.street == @street and stop.houses.size >= 1 }
@@ -113,6 +151,8 @@ pub fn Stretch.stops(self) -> List<Stop> {
     every house: Text { has_house(result, house) == @describes(house) }
   }
 
+  // The houses that no exception moves have stops of their own, in walking order.
+  claim if succeeds { keeps_walking_order(result, @houses, @exceptions) }
   claim if succeeds { @are_own_stops(result) }
 
   var stops = @plain_stops()
@@ -121,6 +161,8 @@ pub fn Stretch.stops(self) -> List<Stop> {
     invariant every house: Text {
       has_house(stops, house) == is_included(house, @houses, @exceptions[..done])
     }
+
+    invariant keeps_walking_order(stops, @houses, @exceptions[..done])
 
     line = exception.line
     match exception.change {
@@ -137,6 +179,7 @@ pub fn Stretch.stops(self) -> List<Stop> {
 fn Stretch.plain_stops(self) -> List<Stop> {
   claim @are_own_stops(result) and are_apart(result)
   claim every house: Text { has_house(result, house) == @houses.has(house) }
+  claim keeps_walking_order(result, @houses, [])
 
   match @houses {
     :walk(walk) => walk.numbers().map(number => @stop_at("{number}"))
@@ -157,7 +200,10 @@ fn Stretch.skip(self, houses: [Text], line: Int, edit stops: List<Stop>) {
     }
   }
 
+  claim keeps_order(old stops, stops, [])
+
   for done, house in houses {
+    invariant keeps_order(old stops, stops, [])
     invariant @are_own_stops(stops) and are_apart(stops)
     invariant every other: Text {
       has_house(stops, other) == (has_house(old stops, other) and not houses[..done].has(other))
@@ -183,8 +229,11 @@ fn Stretch.add(
     }
   }
 
+  claim keeps_order(old stops, stops, houses)
+
   first_at = @find(neighbor, line, stops) + (if place is :after { 1 } else { 0 })
   for offset, house in houses {
+    invariant keeps_order(old stops, stops, houses)
     invariant @are_own_stops(stops) and are_apart(stops)
     invariant every other: Text {
       has_house(stops, other) == (has_house(old stops, other) or houses[..offset].has(other))
@@ -205,7 +254,10 @@ fn Stretch.join(self, first: Text, others: [Text], line: Int, edit stops: List<S
     every house: Text { has_house(stops, house) == has_house(old stops, house) }
   }
 
+  claim keeps_order(old stops, stops, others)
+
   for house in others {
+    invariant keeps_order(old stops, stops, others)
     invariant @are_own_stops(stops) and are_apart(stops)
     invariant every other: Text { has_house(stops, other) == has_house(old stops, other) }
 
@@ -234,6 +286,8 @@ fn Stretch.remove(self, house: Str, line: Int, edit stops: List<Stop>) {
   claim every other: Text {
     has_house(stops, other) == (has_house(old stops, other) and other != house)
   }
+
+  claim keeps_order(old stops, stops, [])
 
   at = @find(house, line, stops)
   stops[at].houses.retain(other => other != house)

@@ -9,3 +9,14 @@ spec fn are_apart(stops: [Stop]) -> Bool {
     }
   }
 }
+
+// True if any two houses are still in the order they were in, unless one of them was moved.
+spec fn keeps_order(before: [Stop], after: [Stop], moved: [Text]) -> Bool {
+  every first: Text {
+    every second: Text {
+      if comes_before(before, first, second) and not moved.has(first) and not moved.has(second) {
+        comes_before(after, first, second)
+      }
+    }
+  }
+}

@@ -1,7 +1,7 @@
 // Expands a stretch of a street into its stops, in walking order.
 import ./problem { Problem }
 
-part proofs/stretches
+part stretch_rules
 
 pub type HouseNumber = Int where it >= 0
 
@@ -30,82 +30,6 @@ pub data Stretch { line: Int, street: Text, houses: Houses, exceptions: List<Exc
 
 // One place where the carrier leaves mail. `line` is that of its stretch.
 pub data Stop { line: Int, street: Text, houses: List<Text> }
-
-// True if the walk goes past this number. It doesn't rely on `Side.has`, so that it checks it.
-pub spec fn Walk.passes(self, number: Int) -> Bool {
-  min(@from, @to) <= number <= max(@from, @to) and match @side {
-    :odd => number % 2 != 0
-    :even => number % 2 != 1
-    :both => true
-  }
-}
-
-pub spec fn Houses.has(self, house: Text) -> Bool {
-  match self {
-    :walk(walk) => any number: HouseNumber { walk.passes(number) and house == "{number}" }
-    :single(only) => house == only
-  }
-}
-
-// The last exception that skips or adds a house decides whether the stretch has it.
-pub spec fn is_included(house: Text, houses: Houses, exceptions: [Exception]) -> Bool {
-  last = exceptions.last() else return houses.has(house)
-  if last.change is :skip(skipped) and skipped.has(house) { return false }
-  if last.change is :add(added, _, _) and added.has(house) { return true }
-  is_included(house, houses, exceptions[..exceptions.size - 1])
-}
-
-// True if the planner gave this house to this stretch.
-pub spec fn Stretch.describes(self, house: Text) -> Bool {
-  is_included(house, @houses, @exceptions)
-}
-
-pub spec fn has_house(stops: [Stop], house: Text) -> Bool {
-  any stop in stops { stop.houses.has(house) }
-}
-
-// True if each stop that has `first` comes before each that has `second`.
-pub spec fn comes_before(stops: [Stop], first: Text, second: Text) -> Bool {
-  every i, earlier in stops {
-    every j, later in stops {
-      if earlier.houses.has(first) and later.houses.has(second) { i < j }
-    }
-  }
-}
-
-// True if the change gives this house a place of its own choosing.
-pub spec fn Change.moves(self, house: Text) -> Bool {
-  match self {
-    :skip(_) => false
-    :add(houses, _, _) => houses.has(house)
-    :together(_, others) => others.has(house)
-  }
-}
-
-// True if the walk reaches `first` sooner than `second`.
-pub spec fn Houses.reaches_sooner(self, first: Text, second: Text) -> Bool {
-  self is :walk(walk)
-    and parsed_int(first) is some(a)
-    and parsed_int(second) is some(b)
-    and if walk.from < walk.to { a < b } else { a > b }
-}
-
-pub spec fn keeps_walking_order(stops: [Stop], houses: Houses, exceptions: [Exception]) -> Bool {
-  every first: Text {
-    every second: Text {
-      is_moved =
-        exceptions.any(exception => exception.change.moves(first) or exception.change.moves(second))
-      if houses.reaches_sooner(first, second) and not is_moved {
-        comes_before(stops, first, second)
-      }
-    }
-  }
-}
-
-// True if each stop is on the stretch's street, and has a house.
-pub spec fn Stretch.are_own_stops(self, stops: [Stop]) -> Bool {
-  every stop in stops { stop.street == @street and stop.houses.size >= 1 }
-}
 
 pub fn Side.has(self, number: HouseNumber) -> Bool {
   match self {
@@ -151,25 +75,22 @@ pub fn Stretch.stops(self) -> List<Stop> {
     every house: Text { has_house(result, house) == @describes(house) }
   }
 
-  // The houses that no exception moves have stops of their own, in walking order.
+  // The houses that no exception moves are at different stops, in walking order.
   claim if succeeds { keeps_walking_order(result, @houses, @exceptions) }
   claim if succeeds { @are_own_stops(result) }
 
+  // No exception is passed over, and nothing else refuses a stretch.
+  claim if succeeds { Stretch.apply.calls.size == @exceptions.size } else { Stretch.apply failed _ }
+
   var stops = @plain_stops()
   for done, exception in @exceptions {
-    invariant @are_own_stops(stops) and are_apart(stops)
+    invariant @are_own_stops(stops) and keeps_walking_order(stops, @houses, @exceptions[..done])
+    invariant Stretch.apply.calls.size == done
     invariant every house: Text {
       has_house(stops, house) == is_included(house, @houses, @exceptions[..done])
     }
 
-    invariant keeps_walking_order(stops, @houses, @exceptions[..done])
-
-    line = exception.line
-    match exception.change {
-      :skip(houses) => @skip(houses, line, edit stops)
-      :add(houses, place, neighbor) => @add(houses, place, neighbor, line, edit stops)
-      :together(first, others) => @join(first, others, line, edit stops)
-    }
+    @apply(exception, edit stops)
   }
 
   stops
@@ -177,9 +98,8 @@ pub fn Stretch.stops(self) -> List<Stop> {
 
 // Returns the stops before any exception.
 fn Stretch.plain_stops(self) -> List<Stop> {
-  claim @are_own_stops(result) and are_apart(result)
+  claim @are_own_stops(result) and keeps_walking_order(result, @houses, [])
   claim every house: Text { has_house(result, house) == @houses.has(house) }
-  claim keeps_walking_order(result, @houses, [])
 
   match @houses {
     :walk(walk) => walk.numbers().map(number => @stop_at("{number}"))
@@ -191,23 +111,38 @@ fn Stretch.stop_at(self, house: Str) -> Stop {
   Stop { line: @line, street: @street, houses: [house] }
 }
 
-fn Stretch.skip(self, houses: [Text], line: Int, edit stops: List<Stop>) {
-  proved require @are_own_stops(stops), are_apart(stops)
-  claim if succeeds { @are_own_stops(stops) and are_apart(stops) }
+fn Stretch.apply(self, exception: Exception, edit stops: List<Stop>) {
+  proved require @are_own_stops(stops)
+  claim succeeds == exception.change.suits(old stops)
   claim if succeeds {
-    every house: Text {
-      has_house(stops, house) == (has_house(old stops, house) and not houses.has(house))
-    }
+    exception.change.is_done(old stops, stops) and @are_own_stops(stops)
   }
 
-  claim keeps_order(old stops, stops, [])
+  claim if succeeds { leaves_others(old stops, stops, exception.change.named()) }
+
+  line = exception.line
+  match exception.change {
+    :skip(houses) => @skip(houses, line, edit stops)
+    :add(houses, place, neighbor) => @add(houses, place, neighbor, line, edit stops)
+    :together(first, others) => @join(first, others, line, edit stops)
+  }
+}
+
+fn Stretch.skip(self, houses: [Text], line: Int, edit stops: List<Stop>) {
+  proved require @are_own_stops(stops)
+  claim succeeds == can_skip(houses, old stops)
+  claim if succeeds {
+    @are_own_stops(stops) and leaves_others(old stops, stops, houses)
+  }
+
+  claim if succeeds {
+    every house in houses { not has_house(stops, house) }
+  }
 
   for done, house in houses {
-    invariant keeps_order(old stops, stops, [])
-    invariant @are_own_stops(stops) and are_apart(stops)
-    invariant every other: Text {
-      has_house(stops, other) == (has_house(old stops, other) and not houses[..done].has(other))
-    }
+    invariant @are_own_stops(stops) and leaves_others(old stops, stops, houses[..done])
+    invariant can_skip(houses[..done], old stops)
+    invariant every skipped in houses[..done] { not has_house(stops, skipped) }
 
     @remove(house, line, edit stops)
   }
@@ -221,23 +156,19 @@ fn Stretch.add(
   line: Int,
   edit stops: List<Stop>,
 ) {
-  proved require @are_own_stops(stops), are_apart(stops)
-  claim if succeeds { @are_own_stops(stops) and are_apart(stops) }
+  proved require @are_own_stops(stops)
+  claim succeeds == (has_house(old stops, neighbor) and can_add(houses, old stops))
   claim if succeeds {
-    every house: Text {
-      has_house(stops, house) == (has_house(old stops, house) or houses.has(house))
-    }
+    @are_own_stops(stops) and leaves_others(old stops, stops, houses)
   }
 
-  claim keeps_order(old stops, stops, houses)
+  claim if succeeds { are_added(houses, place, neighbor, old stops, stops) }
 
   first_at = @find(neighbor, line, stops) + (if place is :after { 1 } else { 0 })
   for offset, house in houses {
-    invariant keeps_order(old stops, stops, houses)
-    invariant @are_own_stops(stops) and are_apart(stops)
-    invariant every other: Text {
-      has_house(stops, other) == (has_house(old stops, other) or houses[..offset].has(other))
-    }
+    invariant @are_own_stops(stops) and leaves_others(old stops, stops, houses[..offset])
+    invariant can_add(houses[..offset], old stops)
+    invariant are_inserted(houses[..offset], first_at, old stops, stops)
 
     if stops.any(stop => stop.houses.has(house)) {
       fail Problem { line, message: "{house} {@street} is already in this stretch" }
@@ -248,18 +179,18 @@ fn Stretch.add(
 }
 
 fn Stretch.join(self, first: Text, others: [Text], line: Int, edit stops: List<Stop>) {
-  proved require @are_own_stops(stops), are_apart(stops)
-  claim if succeeds { @are_own_stops(stops) and are_apart(stops) }
+  proved require @are_own_stops(stops)
+  claim succeeds == can_join(first, others, old stops)
   claim if succeeds {
-    every house: Text { has_house(stops, house) == has_house(old stops, house) }
+    @are_own_stops(stops) and leaves_others(old stops, stops, others)
   }
 
-  claim keeps_order(old stops, stops, others)
+  claim if succeeds { are_joined(first, others, old stops, stops) }
 
-  for house in others {
-    invariant keeps_order(old stops, stops, others)
-    invariant @are_own_stops(stops) and are_apart(stops)
-    invariant every other: Text { has_house(stops, other) == has_house(old stops, other) }
+  for done, house in others {
+    invariant @are_own_stops(stops) and leaves_others(old stops, stops, others[..done])
+    invariant can_join(first, others[..done], old stops)
+    invariant are_joined(first, others[..done], old stops, stops)
 
     if @find(house, line, stops) == @find(first, line, stops) {
       fail Problem { line, message: "{house} {@street} is already at the stop for {first}" }
@@ -272,22 +203,15 @@ fn Stretch.join(self, first: Text, others: [Text], line: Int, edit stops: List<S
 
 // Returns the index of the house's stop, or fails with a problem on `line`.
 fn Stretch.find(self, house: Str, line: Int, stops: [Stop]) -> Int {
-  claim succeeds == has_house(stops, house)
-  claim if succeeds { 0 <= result < stops.size and stops[result].houses.has(house) }
-
   stops.find_where(stop => stop.houses.has(house))
     else fail Problem { line, message: "{house} {@street} isn't in this stretch" }
 }
 
-fn Stretch.remove(self, house: Str, line: Int, edit stops: List<Stop>) {
-  proved require @are_own_stops(stops), are_apart(stops)
+fn Stretch.remove(self, house: Text, line: Int, edit stops: List<Stop>) {
+  proved require @are_own_stops(stops)
   claim succeeds == has_house(old stops, house)
-  claim @are_own_stops(stops) and are_apart(stops)
-  claim every other: Text {
-    has_house(stops, other) == (has_house(old stops, other) and other != house)
-  }
-
-  claim keeps_order(old stops, stops, [])
+  claim @are_own_stops(stops) and not has_house(stops, house)
+  claim leaves_others(old stops, stops, [house])
 
   at = @find(house, line, stops)
   stops[at].houses.retain(other => other != house)

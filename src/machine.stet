@@ -33,6 +33,11 @@ pub fn Machine.new(bin_count: Int, reserved: [Int], max_passes: Int) -> Machine 
       and is_permutation(result.reserved, reserved)
   }
 
+  claim succeeds
+    == (bin_count - reserved.size >= 2
+      and max_passes >= 1
+      and every bin in reserved { 1 <= bin <= bin_count and reserved.count_of(bin) == 1 })
+
   sorted = reserved.sorted()
   for at, bin in sorted {
     if not (1 <= bin <= bin_count) { fail MachineError.no_such_bin(bin) }

@@ -33,10 +33,20 @@ spec fn Plan.follows(self, file: PlanFile) -> Bool {
   }
 }
 
+spec fn can_be_planned(wanted: [Route], machine: Machine) -> Bool {
+  routes.each_address_has_one_stop(wanted)
+    and every route in wanted { route.stops.size <= machine.capacity(machine.max_passes) }
+}
+
 fn Plan.of(file: PlanFile) -> Plan {
   claim if succeeds { result.follows(file) }
   claim if succeeds {
     result.routes() == file.routes.map(description => description.expand())
+  }
+
+  // Routes that can be expanded are refused only for an overlap, or if one is too long for a run.
+  claim if every description in file.routes { description.expand() returns _ } {
+    succeeds == can_be_planned(file.routes.map(description => description.expand()), file.machine)
   }
 
   for description in file.routes { refuse_huge_stretches(file.machine, description) }
@@ -49,6 +59,12 @@ fn Plan.of(file: PlanFile) -> Plan {
 // This comes before expanding, so that a mistyped number gets a message and doesn't fill the
 // memory.
 fn refuse_huge_stretches(machine: Machine, description: Description) {
+  // It never turns away a route that would fit.
+  claim if description.expand() returns route
+      and route.stops.size <= machine.capacity(machine.max_passes) {
+    succeeds
+  }
+
   for stretch in description.stretches {
     if not machine.fits(stretch.least_stops()) {
       limit =

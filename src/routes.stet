@@ -18,6 +18,10 @@ pub spec fn Route.serves(self, street: Text, house: Text) -> Bool {
 }
 
 pub fn Description.expand(self) -> Route {
+  claim if every stretch in @stretches { stretch.stops() returns _ } {
+    succeeds == any stretch in @stretches { stretch.stops().size >= 1 }
+  }
+
   claim if succeeds {
     result.name == @name and result.stops == @stretches.flat_map(stretch => stretch.stops())
   }
@@ -25,6 +29,12 @@ pub fn Description.expand(self) -> Route {
   claim if succeeds {
     every street: Text {
       every house: Text { result.serves(street, house) == @describes(street, house) }
+    }
+  }
+
+  claim if succeeds {
+    every stretch in @stretches {
+      result.stops.size >= stretches.fewest_stops(stretch.houses, stretch.exceptions)
     }
   }
 

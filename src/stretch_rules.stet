@@ -77,6 +77,17 @@ pub spec fn Change.named(self) -> [Text] {
   }
 }
 
+// The most stops that the change can do away with.
+pub spec fn Change.most_removed(self) -> Int {
+  if self is :add(_, _, _) { 0 } else { @named().size }
+}
+
+// How many stops are left if each exception does away with as many as it can.
+pub spec fn fewest_stops(houses: Houses, exceptions: [Exception]) -> Int {
+  at_first = if houses is :walk(walk) { walk.step_count() + 1 } else { 1 }
+  at_first - exceptions.sum(exception => exception.change.most_removed())
+}
+
 pub spec fn keeps_walking_order(stops: [Stop], houses: Houses, exceptions: [Exception]) -> Bool {
   every first: Text {
     every second: Text {

@@ -58,6 +58,8 @@ fn Walk.numbers(self) -> List<Int> {
 
 // Returns a number of stops that the stretch has at least, without expanding it.
 pub fn Stretch.least_stops(self) -> Int {
+  claim result <= max(fewest_stops(@houses, @exceptions), 0)
+
   :walk(walk) = @houses else return 0
   removed = @exceptions.sum(exception => match exception.change {
     :skip(houses) => houses.size
@@ -78,6 +80,7 @@ pub fn Stretch.stops(self) -> List<Stop> {
   // The houses that no exception moves are at different stops, in walking order.
   claim if succeeds { keeps_walking_order(result, @houses, @exceptions) }
   claim if succeeds { @are_own_stops(result) }
+  claim if succeeds { result.size >= fewest_stops(@houses, @exceptions) }
 
   // No exception is passed over, and nothing else refuses a stretch.
   claim if succeeds { Stretch.apply.calls.size == @exceptions.size } else { Stretch.apply failed _ }
@@ -85,6 +88,7 @@ pub fn Stretch.stops(self) -> List<Stop> {
   var stops = @plain_stops()
   for done, exception in @exceptions {
     invariant @are_own_stops(stops) and keeps_walking_order(stops, @houses, @exceptions[..done])
+    invariant stops.size >= fewest_stops(@houses, @exceptions[..done])
     invariant Stretch.apply.calls.size == done
     invariant every house: Text {
       has_house(stops, house) == is_included(house, @houses, @exceptions[..done])
@@ -100,6 +104,7 @@ pub fn Stretch.stops(self) -> List<Stop> {
 fn Stretch.plain_stops(self) -> List<Stop> {
   claim @are_own_stops(result) and keeps_walking_order(result, @houses, [])
   claim every house: Text { has_house(result, house) == @houses.has(house) }
+  claim result.size == fewest_stops(@houses, [])
 
   match @houses {
     :walk(walk) => walk.numbers().map(number => @stop_at("{number}"))
@@ -119,6 +124,7 @@ fn Stretch.apply(self, exception: Exception, edit stops: List<Stop>) {
   }
 
   claim if succeeds { leaves_others(old stops, stops, exception.change.named()) }
+  claim stops.size >= old stops.size - exception.change.most_removed()
 
   line = exception.line
   match exception.change {
@@ -131,6 +137,7 @@ fn Stretch.apply(self, exception: Exception, edit stops: List<Stop>) {
 fn Stretch.skip(self, houses: [Text], line: Int, edit stops: List<Stop>) {
   proved require @are_own_stops(stops)
   claim succeeds == can_skip(houses, old stops)
+  claim stops.size >= old stops.size - houses.size
   claim if succeeds {
     @are_own_stops(stops) and leaves_others(old stops, stops, houses)
   }
@@ -141,7 +148,7 @@ fn Stretch.skip(self, houses: [Text], line: Int, edit stops: List<Stop>) {
 
   for done, house in houses {
     invariant @are_own_stops(stops) and leaves_others(old stops, stops, houses[..done])
-    invariant can_skip(houses[..done], old stops)
+    invariant can_skip(houses[..done], old stops) and stops.size >= old stops.size - done
     invariant every skipped in houses[..done] { not has_house(stops, skipped) }
 
     @remove(house, line, edit stops)
@@ -181,6 +188,7 @@ fn Stretch.add(
 fn Stretch.join(self, first: Text, others: [Text], line: Int, edit stops: List<Stop>) {
   proved require @are_own_stops(stops)
   claim succeeds == can_join(first, others, old stops)
+  claim stops.size >= old stops.size - others.size
   claim if succeeds {
     @are_own_stops(stops) and leaves_others(old stops, stops, others)
   }
@@ -189,7 +197,7 @@ fn Stretch.join(self, first: Text, others: [Text], line: Int, edit stops: List<S
 
   for done, house in others {
     invariant @are_own_stops(stops) and leaves_others(old stops, stops, others[..done])
-    invariant can_join(first, others[..done], old stops)
+    invariant can_join(first, others[..done], old stops) and stops.size >= old stops.size - done
     invariant are_joined(first, others[..done], old stops, stops)
 
     if @find(house, line, stops) == @find(first, line, stops) {
@@ -211,7 +219,7 @@ fn Stretch.remove(self, house: Text, line: Int, edit stops: List<Stop>) {
   proved require @are_own_stops(stops)
   claim succeeds == has_house(old stops, house)
   claim @are_own_stops(stops) and not has_house(stops, house)
-  claim leaves_others(old stops, stops, [house])
+  claim leaves_others(old stops, stops, [house]) and stops.size >= old stops.size - 1
 
   at = @find(house, line, stops)
   stops[at].houses.retain(other => other != house)

@@ -5,11 +5,24 @@ import ./file_names
 import ./instructions
 import ./labels
 import ./plan { Plan }
+import ./runs { Run }
 import ./tables
 
 pub data File { name: Text, text: Text }
 
+// True if the files have the table for this pass, under its own name.
+spec fn has_table(written: [File], run: Run, run_index: Int, pass_index: Int) -> Bool {
+  any file in written {
+    file.name == "run-{run_index + 1}-pass-{pass_index + 1}.csv"
+      and file.text == tables.csv_of(tables.table_of(run.deliveries(), run.passes[pass_index]))
+  }
+}
+
 pub fn files(plan: Plan, seed: Int) -> List<File> {
+  claim every run_index, run in plan.runs {
+    every pass_index in 0..run.passes.size { has_table(result, run, run_index, pass_index) }
+  }
+
   var files: List<File> = [
     File { name: file_names.addresses, text: tables.addresses(plan.runs) },
     File { name: file_names.instructions, text: instructions.text(plan) },

@@ -49,7 +49,7 @@ pub fn assign_bins(machine: Machine, route_sizes: [Size]) -> List<Pass> {
   require route_sizes.sum() >= 1
   claim sorts_any_deck(result, route_sizes.sum())
   claim uses_only_free_bins(result, machine)
-  claim result.size >= 1
+  claim result.size >= 1 and every pass in result { pass.bin_of_stop.size == route_sizes.sum() }
   claim result.size == 1 or route_sizes.sum() > machine.capacity(result.size - 1)
 
   stop_count = route_sizes.sum(size => Int(size))

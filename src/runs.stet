@@ -3,6 +3,7 @@ import ./machine { Machine }
 import ./passes { Pass }
 import ./problem { Problem }
 import ./routes { Route }
+import ./stretches { Stop }
 
 // A pass knows a stop by its index among the stops of these routes, taken in order.
 pub data Run { routes: List<Route>, passes: List<Pass> }
@@ -21,18 +22,51 @@ pub spec fn stops_in(routes: [Route]) -> Int { routes.sum(route => route.stops.s
 pub spec fn Run.is_sound(self, machine: Machine) -> Bool {
   passes.sorts_any_deck(@passes, stops_in(@routes))
     and passes.uses_only_free_bins(@passes, machine)
+    and (every pass in @passes { pass.bin_of_stop.size == stops_in(@routes) })
     and 1 <= @passes.size <= machine.max_passes
     and (@passes.size == 1 or stops_in(@routes) > machine.capacity(@passes.size - 1))
+}
+
+// The run's stops, in delivery order.
+pub spec fn Run.stops(self) -> [Stop] { @routes.flat_map(route => route.stops) }
+
+// True if each delivery has its own stop's index, and each house of each stop has a delivery.
+pub spec fn lists_stops(deliveries: [Delivery], stops: [Stop]) -> Bool {
+  (every delivery in deliveries {
+    stops.get(delivery.index) is some(stop)
+      and stop.street == delivery.street
+      and stop.houses.has(delivery.house)
+  })
+    and every index, stop in stops {
+      every house in stop.houses { is_listed(deliveries, index, house) }
+    }
+}
+
+pub spec fn is_listed(deliveries: [Delivery], index: Int, house: Text) -> Bool {
+  any delivery in deliveries { delivery.index == index and delivery.house == house }
 }
 
 pub fn Run.stop_count(self) -> Int { @routes.sum(route => route.stops.size) }
 
 // Returns every address in the run, in delivery order.
 pub fn Run.deliveries(self) -> List<Delivery> {
+  claim lists_stops(result, @stops())
+
   var deliveries = List<Delivery>(), index = 0
-  for route in @routes {
+  for done, route in @routes {
+    spec earlier = @routes[..done].flat_map(other => other.stops)
+
+    invariant index == earlier.size and lists_stops(deliveries, earlier)
+
     for at, stop in route.stops {
-      for house in stop.houses {
+      invariant index == earlier.size + at and lists_stops(deliveries, earlier + route.stops[..at])
+
+      for count, house in stop.houses {
+        invariant lists_stops(
+          deliveries,
+          earlier + route.stops[..at] + [Stop { ..stop, houses: stop.houses[..count] }],
+        )
+
         deliveries.push(Delivery {
           street: stop.street,
           house,

@@ -3,6 +3,23 @@ import csv
 import ./passes { Pass }
 import ./runs { Delivery, Run }
 
+pub spec data Row { street: Text, house: Text, bin: Int }
+
+pub spec fn table_of(deliveries: [Delivery], pass: Pass) -> [Row] {
+  deliveries.map(delivery => Row {
+    street: delivery.street,
+    house: delivery.house,
+    bin: pass.bin_of_stop.get(delivery.index) else 0,
+  })
+}
+
+pub spec fn csv_of(rows: [Row]) -> [u8] {
+  line(["street", "house", "bin"])
+    + rows.flat_map(row => line([row.street, row.house, "{row.bin}"]))
+}
+
+spec fn line(cells: [Text]) -> [u8] { csv.format_row(cells, cells.size, ',') + "\n" }
+
 // Says which run, route and stop each address belongs to.
 pub fn addresses(all_runs: [Run]) -> Text {
   var out = csv.Writer.for_programs(',', line_ending: :lf)
@@ -24,6 +41,8 @@ pub fn addresses(all_runs: [Run]) -> Text {
 
 // Says which bin each address goes to in one pass.
 pub fn bins(deliveries: [Delivery], pass: Pass) -> Text {
+  claim result == csv_of(table_of(deliveries, pass))
+
   var out = csv.Writer.for_programs(',', line_ending: :lf)
   out.write_row(["street", "house", "bin"])
   for delivery in deliveries {

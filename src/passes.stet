@@ -13,6 +13,17 @@ pub data Pass {
   sweep: List<Int>,  // The order in which the bins are emptied.
 }
 
+// Every stop has a bin, and the sweep takes each such bin once, from the lowest to the highest.
+pub spec fn is_well_formed(pass: Pass, stop_count: Int) -> Bool {
+  pass.bin_of_stop.size == stop_count
+    and is_rising(pass.sweep)
+    and every bin in pass.bin_of_stop { pass.sweep.has(bin) }
+}
+
+pub spec fn are_well_formed(passes: [Pass], stop_count: Int) -> Bool {
+  every pass in passes { is_well_formed(pass, stop_count) }
+}
+
 // What a pass does to a deck, in which each letter is given as its stop.
 pub spec fn after_pass(deck: [Int], pass: Pass) -> [Int] {
   pass.sweep.flat_map(bin => deck.filter(stop => pass.bin_of_stop.get(stop) == bin))
@@ -49,7 +60,7 @@ pub fn assign_bins(machine: Machine, route_sizes: [Size]) -> List<Pass> {
   require route_sizes.sum() >= 1
   claim sorts_any_deck(result, route_sizes.sum())
   claim uses_only_free_bins(result, machine)
-  claim result.size >= 1 and every pass in result { pass.bin_of_stop.size == route_sizes.sum() }
+  claim result.size >= 1 and are_well_formed(result, route_sizes.sum())
   claim result.size == 1 or route_sizes.sum() > machine.capacity(result.size - 1)
 
   stop_count = route_sizes.sum(size => Int(size))

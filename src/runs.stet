@@ -22,7 +22,7 @@ pub spec fn stops_in(routes: [Route]) -> Int { routes.sum(route => route.stops.s
 pub spec fn Run.is_sound(self, machine: Machine) -> Bool {
   passes.sorts_any_deck(@passes, stops_in(@routes))
     and passes.uses_only_free_bins(@passes, machine)
-    and (every pass in @passes { pass.bin_of_stop.size == stops_in(@routes) })
+    and passes.are_well_formed(@passes, stops_in(@routes))
     and 1 <= @passes.size <= machine.max_passes
     and (@passes.size == 1 or stops_in(@routes) > machine.capacity(@passes.size - 1))
 }

@@ -1,24 +1,13 @@
 // The tables that machines read, as CSV. They hold names exactly as the plan has them.
 import csv
+import ./machine
 import ./passes { Pass }
+import ./plan { Plan }
+import ./routes { Listing, Route }
 import ./runs { Delivery, Run }
+import ./stretches { Stop }
 
-pub spec data Row { street: Text, house: Text, bin: Int }
-
-pub spec fn table_of(deliveries: [Delivery], pass: Pass) -> [Row] {
-  deliveries.map(delivery => Row {
-    street: delivery.street,
-    house: delivery.house,
-    bin: pass.bin_of_stop.get(delivery.index) else 0,
-  })
-}
-
-pub spec fn csv_of(rows: [Row]) -> [u8] {
-  line(["street", "house", "bin"])
-    + rows.flat_map(row => line([row.street, row.house, "{row.bin}"]))
-}
-
-spec fn line(cells: [Text]) -> [u8] { csv.format_row(cells, cells.size, ',') + "\n" }
+part table_rules, proofs/tables
 
 // Says which run, route and stop each address belongs to.
 pub fn addresses(all_runs: [Run]) -> Text {

@@ -1,17 +1,6 @@
 // Why the passes sort any deck.
 part of passes
 
-// Every stop has a bin, and the sweep takes each such bin once, from the lowest to the highest.
-spec fn is_well_formed(pass: Pass, stop_count: Int) -> Bool {
-  pass.bin_of_stop.size == stop_count
-    and is_rising(pass.sweep)
-    and every bin in pass.bin_of_stop { pass.sweep.has(bin) }
-}
-
-spec fn are_well_formed(passes: [Pass], stop_count: Int) -> Bool {
-  every pass in passes { is_well_formed(pass, stop_count) }
-}
-
 spec fn bin_of(pass: Pass, stop: Int) -> Int { pass.bin_of_stop.get(stop) else 0 }
 
 // True if `a` has the lower bin in the latest pass that parts the two stops.

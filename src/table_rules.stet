@@ -1,0 +1,92 @@
+// What the machine does with the tables, and what that gives the planner. None of this runs.
+part of tables
+
+// The serial number tells two letters to one address apart.
+pub spec data Letter { street: Text, house: Text, serial: Int }
+
+pub spec data Row { street: Text, house: Text, bin: Int }
+
+pub spec fn table_of(deliveries: [Delivery], pass: Pass) -> [Row] {
+  deliveries.map(delivery => Row {
+    street: delivery.street,
+    house: delivery.house,
+    bin: pass.bin_of_stop.get(delivery.index) else 0,
+  })
+}
+
+// The text of a table, as the csv package writes it.
+pub spec fn csv_of(rows: [Row]) -> [u8] {
+  line(["street", "house", "bin"])
+    + rows.flat_map(row => line([row.street, row.house, "{row.bin}"]))
+}
+
+spec fn line(cells: [Text]) -> [u8] { csv.format_row(cells, cells.size, ',') + "\n" }
+
+// The machine knows nothing of stops. It only has the address on the letter, and the table.
+pub spec fn sends(rows: [Row], letter: Letter, bin: Int) -> Bool {
+  any row in rows {
+    row.street == letter.street and row.house == letter.house and row.bin == bin
+  }
+}
+
+// The letters in these bins, one bin after another.
+pub spec fn emptied(mail: [Letter], rows: [Row], sweep: [Int]) -> [Letter] {
+  sweep.flat_map(bin => mail.filter(letter => sends(rows, letter, bin)))
+}
+
+pub spec fn after_tables(mail: [Letter], deliveries: [Delivery], all_passes: [Pass]) -> [Letter] {
+  last = all_passes.last() else return mail
+  fed = after_tables(mail, deliveries, all_passes[..all_passes.size - 1])
+  emptied(fed, table_of(deliveries, last), last.sweep)
+}
+
+pub spec fn is_for(letter: Letter, stop: Stop) -> Bool {
+  stop.street == letter.street and stop.houses.has(letter.house)
+}
+
+// The index of the letter's stop, or -1 if it has none.
+pub spec fn stop_of(letter: Letter, stops: [Stop]) -> Int {
+  stops.find_where(stop => is_for(letter, stop)) else -1
+}
+
+// True if each letter is for one of these stops.
+pub spec fn are_addressed(mail: [Letter], stops: [Stop]) -> Bool {
+  every letter in mail { stop_of(letter, stops) >= 0 }
+}
+
+// Any mail for a run's addresses comes out of its tables in the order of its stops, with no letter
+// lost or repeated, and the letters for one stop stay in the order they were fed.
+pub proof fn tables_sort_any_mail(plan: Plan, run: Run, mail: [Letter]) {
+  require plan.runs.has(run), are_addressed(mail, run.stops())
+  claim if run.deliveries() returns deliveries {
+    is_delivery_order(after_tables(mail, deliveries, run.passes), mail, run.stops())
+  }
+
+  stops_are_apart(plan, run)
+  counts_stops(run.routes)
+  prove passes.sorts_any_deck(run.passes, run.stops().size)
+  prove passes.are_well_formed(run.passes, run.stops().size)
+  if run.deliveries() returns deliveries { sorts_mail(mail, deliveries, run.passes, run.stops()) }
+}
+
+pub spec fn is_delivery_order(sorted: [Letter], mail: [Letter], stops: [Stop]) -> Bool {
+  is_permutation(sorted, mail)
+    and (every j in 0..sorted.size {
+      every i in 0..j { stop_of(sorted[i], stops) <= stop_of(sorted[j], stops) }
+    })
+    and every index in 0..stops.size {
+      mail_for(index, sorted, stops) == mail_for(index, mail, stops)
+    }
+}
+
+pub spec fn mail_for(index: Int, mail: [Letter], stops: [Stop]) -> [Letter] {
+  mail.filter(letter => stop_of(letter, stops) == index)
+}
+
+// No table names a reserved bin, or one that the machine doesn't have.
+pub proof fn tables_use_only_free_bins(plan: Plan, run: Run, pass: Pass) {
+  require plan.runs.has(run), run.passes.has(pass)
+  claim every row in table_of(run.deliveries(), pass) { plan.machine.is_free(row.bin) }
+
+  counts_stops(run.routes)
+}

@@ -21,6 +21,13 @@ data Write {
 Options is cli.Cli { command as "COMMAND" }
 Write is cli.Cli { seed as "--seed N" }
 
+// Files are only written as part of a folder that is saved whole. How it is saved is only tested.
+claim never uses files except [
+  files.read,
+  file_trees.save_tree_with,
+  file_trees.TreeWriter.add_file,
+]
+
 type Failure = unreadable(io.Error) | refused(file: Text, Refusal) | unwritable(Text)
 
 fn load(file: cli.File) -> Plan {
@@ -49,6 +56,10 @@ fn save(folder: cli.File, files: [output.File]) {
 }
 
 fn run(command: Command) {
+  // `check` writes nothing, and neither does a plan that's refused.
+  claim file_trees.save_tree_with.calls.size <= if command is :check(_) { 0 } else { 1 }
+  claim before file_trees.save_tree_with(_, _, _) { load returned _ }
+
   match command {
     :check(file) => print(load(file).summary())
     :write(file, folder, write) => {

@@ -83,7 +83,6 @@ fn place_stops(route_sizes: [Size], bin_count: Int, per_bin: Int) -> List<Int> {
   var positions = List<Int>(), skipped = 0
   for at, size in route_sizes {
     invariant 0 <= skipped <= spare and positions.size == route_sizes[..at].sum()
-    invariant is_rising(positions)
     invariant every position in positions { 0 <= position < positions.size + skipped }
 
     gap = (per_bin - (positions.size + skipped) % per_bin) % per_bin

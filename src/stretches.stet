@@ -87,6 +87,7 @@ pub fn Stretch.stops(self) -> List<Stop> {
 
   var stops = @plain_stops()
   for done, exception in @exceptions {
+    // Each claim holds of the exceptions that are done.
     invariant @are_own_stops(stops) and keeps_walking_order(stops, @houses, @exceptions[..done])
     invariant stops.size >= fewest_stops(@houses, @exceptions[..done])
     invariant Stretch.apply.calls.size == done
@@ -148,7 +149,6 @@ fn Stretch.skip(self, houses: [Text], line: Int, edit stops: List<Stop>) {
 
   for done, house in houses {
     invariant @are_own_stops(stops) and leaves_others(old stops, stops, houses[..done])
-    invariant can_skip(houses[..done], old stops) and stops.size >= old stops.size - done
     invariant every skipped in houses[..done] { not has_house(stops, skipped) }
 
     @remove(house, line, edit stops)

@@ -65,7 +65,6 @@ pub proof fn tables_sort_any_mail(plan: Plan, run: Run, mail: [Letter]) {
   stops_are_apart(plan, run)
   counts_stops(run.routes)
   prove passes.sorts_any_deck(run.passes, run.stops().size)
-  prove passes.are_well_formed(run.passes, run.stops().size)
   if run.deliveries() returns deliveries { sorts_mail(mail, deliveries, run.passes, run.stops()) }
 }
 

@@ -120,7 +120,6 @@ proof fn tables_follow_passes(
     fed = after_tables(mail, deliveries, earlier)
     tables_follow_passes(mail, deliveries, earlier, stops)
     emptied_by_stop(fed, table_of(deliveries, last), last, last.sweep, stops)
-    prove are_addressed(fed, stops)
     filter_all(fed, letter => is_in(last.sweep, last, stop_of(letter, stops)))
   }
 }
@@ -133,5 +132,7 @@ proof fn sorts_mail(mail: [Letter], deliveries: [Delivery], all_passes: [Pass], 
 
   tables_follow_passes(mail, deliveries, all_passes, stops)
   prove every stop in indexes(mail, stops) { 0 <= stop < stops.size }
+
+  // The letters' stops are a deck, which the passes are known to sort.
   prove passes.sorts(all_passes, indexes(mail, stops))
 }

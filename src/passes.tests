@@ -26,6 +26,12 @@ test "a route starts a new bin when there's room, and shares one sooner than add
   expect assign_bins(machine, [4, 4]).size == 2
 }
 
+test "when there's room for only some routes to start a bin, the earliest that can do" {
+  machine = Machine(3, [], 3)
+  expect assign_bins(machine, [2, 1, 5])[1].bin_of_stop == [1, 1, 2, 2, 2, 3, 3, 3]
+  expect assign_bins(machine, [1, 4, 3])[1].bin_of_stop == [1, 1, 1, 2, 2, 3, 3, 3]
+}
+
 test "a bin that gets no mail isn't swept" {
   expect assign_bins(Machine(4, [], 2), [5])[1].sweep == [1, 2]
   expect assign_bins(Machine(9, [1], 2), [1]) == [Pass { bin_of_stop: [2], sweep: [2] }]

@@ -53,6 +53,33 @@ test "a town is accepted with just enough passes, and refused with one fewer" (
   expect refused_lines(town.plan_text("bins {free_count}\npasses {passes - 1}")).size == 1
 }
 
+test "the summary counts each run's stops, and each route's stops and addresses" {
+  plan = Plan.from_text("""
+    bins 2
+    passes 1
+    route A
+      both 1 to 3 Elm St
+        together 1 2
+    route B
+      at 4 Elm St
+    route C
+      at 5 Elm St
+    route D
+      at 6 Elm St
+    """)
+
+  expect plan.summary() == """
+    Run 1: 2 stops, 1 pass
+      Route A: 2 stops, 3 addresses
+    Run 2: 2 stops, 1 pass
+      Route B: 1 stop, 1 address
+      Route C: 1 stop, 1 address
+    Run 3: 1 stop, 1 pass
+      Route D: 1 stop, 1 address
+
+    """
+}
+
 // Changes one byte of a valid plan, or cuts the plan short there.
 test "a damaged plan is planned or refused, with no crash or hang" (position: u16, new_byte: u8?) {
   var damaged = copy example.bytes

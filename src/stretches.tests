@@ -32,6 +32,11 @@ test "an exception builds on those before it" {
   expect walked(:odd, 1, 5, [:together("1", ["3"]), :skip(["1"])]) == "3 5"
 }
 
+test "a later exception moves only the houses that it names, and never splits a stop to add one" {
+  expect walked(:odd, 1, 5, [:together("1", ["3"]), :together("5", ["1"])]) == "3 5+1"
+  expect walked(:odd, 1, 5, [:together("1", ["3"]), :add(["1A"], :after, "1")]) == "1+3 1A 5"
+}
+
 test "an exception that doesn't match its stretch is refused" {
   absent = Problem { line: 2, message: "4 Elm St isn't in this stretch" }
   change: Change =

@@ -17,6 +17,9 @@ pub spec fn Plan.routes(self) -> [Route] { @runs.flat_map(run => run.routes) }
 pub fn Plan.from_text(text: Str) -> Plan {
   // The plan is for the machine and the routes that were read. Reading them is only tested.
   claim if succeeds { plan_file.parse(text) returns file and result.follows(file) }
+  claim if plan_file.parse(text) returns file {
+    if Plan.of(file) returns plan { succeeds and result == plan } else { fails }
+  }
 
   Plan.of(plan_file.parse(text)) catch Problem(mistake) { fail Refusal { problems: [mistake] } }
 }

@@ -27,6 +27,9 @@
 - Both ends of an odd or even stretch have to be on that side.
 - Exceptions apply in the order they're written, each on its own line. One that names a house that
   isn't in its stretch is refused, as is adding a house that's already there.
+- `together` moves only the houses that it names, so after `together 1 3`, `together 5 1` leaves 3
+  at a stop of its own. It's refused for houses that already share a stop.
+- A house that's added beside one at a shared stop goes before or after that whole stop.
 - A skipped house that no other stretch has is in no table.
 - A list of houses or bins may have commas, keywords may be in any case, and indenting is optional.
 - A word that begins with # starts a comment, unless it's within a line and a digit follows, as in

@@ -56,20 +56,49 @@ passes holds up to B^P stops.
 
 ## What's proved and what's tested
 
-Proved, for the stops and bins that the program works out from any plan that it accepts:
-- Any deck of a run's mail comes out in the order of the run's stops, with no letter lost or
-  repeated, if each pass's bins are emptied in the planned order.
-- No address is at two stops, and an overlap is reported only if some address is.
-- No pass uses a reserved bin, or one that the machine doesn't have.
+The proofs start once the plan has been read, and stop at the text of the machine's tables. They
+assume that the program doesn't crash or run out of memory, and that Stet's libraries do what they
+claim.
+
+Proved of the stops:
+- Each route has every address that its stretches describe, after `skip` and `add`, and no other.
+  No address is at two stops, so each belongs to exactly one.
+- A route's stops are those of its stretches, in the order they're written. Within a stretch, the
+  houses that no exception moves are at different stops, in walking order.
+- `skip` removes its houses, `add` puts a stop for each just before or after its neighbor's, and
+  `together` brings its houses to the first one's stop. None changes the order of the other houses,
+  or which of them share a stop.
+- Grouping into runs keeps every route whole and in order.
+
+Proved of the tables:
+- Each pass of each run has a table, whose text gives every address the bin of its stop.
+- Any mail for a run's addresses comes out of its tables in the order of its stops, if each pass's
+  bins are emptied in the planned order. No letter is lost or repeated, and the letters for one stop
+  stay in the order they were fed. This takes it that the machine reads the CSV as it was written.
+- No table names a reserved bin, or one that the machine doesn't have.
 - A run takes no more passes than the plan allows. It takes more than one only if fewer couldn't
   tell its stops apart.
-- Grouping keeps every route whole and in order, and refuses one only if it's too long for a run.
-- Before its exceptions, a stretch has exactly the numbers on its side, in walking order.
 
-Only tested: reading the plan, matching spellings, applying exceptions, the early refusal of a
-stretch that's far too long, and writing the files, which includes matching each address to its
-stop's bin. The tests follow the written instructions and tables, for generated towns and for a
-city of 220,000 addresses, and compare the mail with an order that's worked out separately. They
-also check that the folder is whole or absent after a crash or a disk failure.
+Proved of refusals:
+- A machine is refused only if it has under two free bins or no passes, or reserves a bin twice or
+  one that it doesn't have.
+- An exception is refused only if it names a house that isn't there, adds one that is, lists one
+  twice, or joins two that already share a stop.
+- Apart from those, a plan that has been read is refused only if a route has no stops or too many
+  for a run, or if an address is in two stretches. So the early refusal of a very long stretch never
+  turns away a plan that would fit.
+- `check` writes no file, and neither does a plan that's refused.
+
+Only tested:
+- Reading the plan, matching spellings, and the words and line numbers of messages.
+- instructions.txt, which has to list the bins in the planned order, and addresses.csv, by which
+  mail is separated into runs. The tests follow the written files, for generated towns and for a
+  city of 220,000 addresses, and compare the mail with an order that's worked out separately. The
+  generated towns have every kind of stretch, several on one street, and several exceptions to each.
+- The labels, the list of trays and the notices of shared bins, which are compared with what each
+  bin holds once a generated town's mail has gone through. How they look on paper isn't tested.
+- The test decks, the summary, filling a run before starting the next, and starting each route in a
+  new bin when there's room.
+- Saving: the folder is whole or absent after a crash or a disk failure, and no file is overwritten.
 
 Writing a plan of 2 million addresses took 1.5 seconds and 700 MB.

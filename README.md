@@ -85,8 +85,8 @@ Proved of refusals:
 - An exception is refused only if it names a house that isn't there, adds one that is, lists one
   twice, or joins two that already share a stop.
 - Apart from those, a plan that has been read is refused only if a route has no stops or too many
-  for a run, or if an address is in two stretches. So the early refusal of a very long stretch never
-  turns away a plan that would fit.
+  for a run, or if an address is listed twice among the stops. So the early refusal of a very long
+  stretch never turns away a plan that would fit.
 - `check` writes no file, and neither does a plan that's refused.
 
 Only tested:

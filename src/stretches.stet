@@ -149,6 +149,8 @@ fn Stretch.skip(self, houses: [Text], line: Int, edit stops: List<Stop>) {
 
   for done, house in houses {
     invariant @are_own_stops(stops) and leaves_others(old stops, stops, houses[..done])
+
+    // Removing a later house doesn't bring an earlier one back.
     invariant every skipped in houses[..done] { not has_house(stops, skipped) }
 
     @remove(house, line, edit stops)

@@ -131,7 +131,6 @@ proof fn sorts_mail(mail: [Letter], deliveries: [Delivery], all_passes: [Pass], 
   claim is_delivery_order(after_tables(mail, deliveries, all_passes), mail, stops)
 
   tables_follow_passes(mail, deliveries, all_passes, stops)
-  prove every stop in indexes(mail, stops) { 0 <= stop < stops.size }
 
   // The letters' stops are a deck, which the passes are known to sort.
   prove passes.sorts(all_passes, indexes(mail, stops))

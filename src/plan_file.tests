@@ -38,6 +38,17 @@ test "a street keeps its first spelling, in a file from any editor" {
   expect file.routes[0].stretches.map(stretch => stretch.street) == ["Elm St.", "Elm St."]
 }
 
+// Returns the streets that the tables would name, for two stretches with these spellings.
+fn streets_of(first: Str, second: Str) -> List<Text> {
+  file = parse("bins 2\nroute A\nat 1 {first}\nat 2 {second}")
+  file.routes[0].stretches.map(stretch => stretch.street)
+}
+
+test "1.5 isn't 15, in a street's name or a route's" {
+  expect streets_of("Road 1.5", "Road 15") == ["Road 1.5", "Road 15"]
+  expect parse("bins 2\nroute 1.1\nroute 11").routes.size == 2
+}
+
 fn refusal(text: Str) -> Text {
   _ = parse(text) catch e { return "{e.line else 0}: {e.message}" }
   "accepted"

@@ -49,6 +49,27 @@ test "1.5 isn't 15, in a street's name or a route's" {
   expect parse("bins 2\nroute 1.1\nroute 11").routes.size == 2
 }
 
+// Returns each way to type the digits 1, 2 and 3 in a name, with the numbers that a person reads.
+fn each_numbering() -> (Text, List<Int>) {
+  var typed = "1", numbers: List<Int> = [1]
+  for digit in 2..=3 {
+    gap = each("", " ", ".", ",", ", ")
+    typed.add("{gap}{digit}")
+    numbers.push(
+      if gap == "" { 10 * (numbers.pop() else panic("it starts with 1")) + digit } else { digit }
+    )
+  }
+
+  (typed, numbers)
+}
+
+test "numbered streets are one street just if they have the same numbers" {
+  (first, first_numbers) = each_numbering()
+  (second, second_numbers) = each_numbering()
+  expected = if first_numbers == second_numbers { first } else { second }
+  expect streets_of("Road {first}", "Road {second}") == ["Road {first}", "Road {expected}"]
+}
+
 fn refusal(text: Str) -> Text {
   _ = parse(text) catch e { return "{e.line else 0}: {e.message}" }
   "accepted"

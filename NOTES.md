@@ -21,6 +21,7 @@
 ## Other rules
 - Street and route names are the same whatever their case, spacing, periods and commas. The files
   use a street's first spelling. Abbreviations aren't expanded, so Elm St isn't Elm Street.
+- A space, period or comma between digits keeps them apart, so Road 1.5 isn't Road 15.
 - Two streets with the same name need different names in the plan, such as Elm Street, Upper Town.
 - A house begins with a digit. Its letters become capitals and its leading zeros are dropped, so
   012a is 12A.

@@ -12,11 +12,18 @@ pub fn words(line: Str) -> List<Text> {
   spaced.words().map(word => copy word)
 }
 
-// Two names are the same if their keys are.
+// Two names are the same if their keys are. A gap between digits counts, since 1.5 isn't 15.
 pub fn name_key(name: Str) -> Text {
-  var kept = ""
+  var kept = "", previous = Char(' '), is_after_gap = false
   for char in name.chars {
-    if char is not ('.' | ',') and not unicode.is_default_ignorable(char) { kept.push_char(char) }
+    if char is '.' | ',' {
+      is_after_gap = true
+    } else if not unicode.is_default_ignorable(char) {
+      if is_after_gap and unicode.is_digit(previous) and unicode.is_digit(char) { kept.push(' ') }
+      kept.push_char(char)
+      previous = char
+      is_after_gap = false
+    }
   }
 
   unicode.name_key(words(kept).join(" "))

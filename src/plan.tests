@@ -20,6 +20,21 @@ test "another spelling doesn't hide an overlap" {
   expect Plan.from_text("bins 9\nroute A\n{stretches}") fails Refusal { .. }
 }
 
+test "a missing space or a curly apostrophe doesn't hide an overlap" {
+  (first, second) = each(
+    ("St. John St", "St.John St"),
+    ("Mill Row, Upper", "Mill Row,Upper"),
+    ("N. W. 5th Ave", "N.W. 5th Ave"),
+    ("King's Row", "King\u{2019}s Row"),
+    ("Rue Saint-Denis", "Rue Saint\u{2011}Denis"),
+  )
+
+  message = "this stretch overlaps the one on line 3: both have 1 {first}"
+  expect Plan.from_text("bins 2\nroute A\nat 1 {first}\nat 1 {second}") fails Refusal {
+    problems: [Problem { line: 4, message }],
+  }
+}
+
 // Returns the lines that a plan is refused for, which are none if it's accepted.
 fn refused_lines(text: Str) -> List<Int> {
   _ = Plan.from_text(text) catch e { return e.problems.map(problem => problem.line else 0) }

@@ -70,6 +70,39 @@ test "numbered streets are one street just if they have the same numbers" {
   expect streets_of("Road {first}", "Road {second}") == ["Road {first}", "Road {expected}"]
 }
 
+// One person's way of typing a street's name. Each number picks from a list of ways.
+data Typing { gaps: [u8; 4], apostrophe: u8, dash: u8, is_upper: Bool }
+
+const visible_gaps: List<Text> = [" ", "  ", "\u{a0}", ".", ". ", ",", ", ", "., "]
+const any_gaps: List<Text> = visible_gaps + ["", "\u{200b}"]
+
+fn Typing.street(self, gaps: [Text]) -> Text {
+  apostrophes = "'`\u{b4}\u{2bb}\u{2bc}\u{2018}\u{2019}".char_list()
+  dashes = "-\u{2010}\u{2011}\u{2012}\u{2013}\u{2014}\u{2015}\u{2212}".char_list()
+  johns = "John{apostrophes[@apostrophe % apostrophes.size]}s"
+  by_pass = "By{dashes[@dash % dashes.size]}Pass"
+  var name = "N"
+  for at, word in ["W", "St", johns, by_pass] { name.add("{gaps[@gaps[at] % gaps.size]}{word}") }
+  if @is_upper { name.upper_ascii() } else { name }
+}
+
+test "a street is one street, whatever is typed between its words" (first: Typing, second: Typing) {
+  streets = streets_of(first.street(visible_gaps), second.street(visible_gaps))
+  expect streets[0] == streets[1]
+}
+
+test "a street never becomes two, even if its words are run together" (
+  first: Typing,
+  second: Typing,
+) {
+  streets = streets_of(first.street(any_gaps), second.street(any_gaps)) catch e {
+    expect e.line == 4
+    return
+  }
+
+  expect streets[0] == streets[1]
+}
+
 fn refusal(text: Str) -> Text {
   _ = parse(text) catch e { return "{e.line else 0}: {e.message}" }
   "accepted"

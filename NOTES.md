@@ -19,8 +19,11 @@
 6. I never get half a set of files, or a mix of two plans, and no file of mine is overwritten.
 
 ## Other rules
-- Street and route names are the same whatever their case, spacing, periods and commas. The files
-  use a street's first spelling. Abbreviations aren't expanded, so Elm St isn't Elm Street.
+- Street and route names are the same whatever their case, spacing, periods and commas, and whichever
+  kind of apostrophe or dash they have. The files use a street's first spelling. Abbreviations
+  aren't expanded, so Elm St isn't Elm Street.
+- A plan is refused if it has two streets whose names differ only in where the words break, such as
+  Mc Donald St and McDonald St, or S Park St and Spark St. They may or may not be one street.
 - A space, period or comma between digits keeps them apart, so Road 1.5 isn't Road 15.
 - Two streets with the same name need different names in the plan, such as Elm Street, Upper Town.
 - A house begins with a digit. Its letters become capitals and its leading zeros are dropped, so

@@ -13,6 +13,7 @@ pub data PlanFile { machine: Machine, routes: List<Description> }
 data Line { number: Int, keyword: Text, rest: List<Text> }
 
 data Number { line: Int, value: Int }
+data Street { line: Int, name: Text }
 
 type Reader {
   bins: Number? = none,
@@ -20,7 +21,7 @@ type Reader {
   reserved: List<Number> = [],
   routes: List<Description> = [],
   route_lines: Map<Text, Int> = Map(),  // By the key of each route's name.
-  streets: Map<Text, Text> = Map(),     // The first spelling of each street, by its key.
+  streets: Map<Text, Street> = Map(),   // The first spelling of each street, by its key.
 }
 
 // Fails with the first problem in the file.
@@ -105,11 +106,15 @@ fn Reader.add_stretch(edit self, line: Line, houses: Houses, street_words: [Text
   key = spelling.name_key(name)
   if key.is_empty() { fail line.problem("this stretch has no street") }
   if has_exception(street_words) { fail line.problem("an exception needs a line of its own") }
-  route.stretches.push(Stretch {
-    line: line.number,
-    street: @streets.get_or_insert(key, name),
-    houses,
-  })
+
+  // Mc Donald St may be McDonald St, but S Park St isn't Spark St. Only the planner can say.
+  first = @streets.get_or_insert(key, Street { line: line.number, name })
+  if name != first.name and not spelling.have_same_words(name, first.name) {
+    question = "is {name} the same street as {first.name} on line {first.line}?"
+    fail line.problem("{question} Type them alike, or make them differ by more than spacing")
+  }
+
+  route.stretches.push(Stretch { line: line.number, street: first.name, houses })
 }
 
 // Taken as part of the name, "skip 13" would make a new street, and might hide an overlap.

@@ -103,6 +103,15 @@ test "a street never becomes two, even if its words are run together" (
   expect streets[0] == streets[1]
 }
 
+test "initials may have periods, but names with different words aren't taken for one street" {
+  expect streets_of("Avenue A NW", "Avenue A N.W.") == ["Avenue A NW", "Avenue A NW"]
+  expect streets_of("S Park St", "Spark St") fails Problem {
+    line: 4,
+    message: "is Spark St the same street as S Park St on line 3? "
+      + "Type them alike, or make them differ by more than spacing",
+  }
+}
+
 fn refusal(text: Str) -> Text {
   _ = parse(text) catch e { return "{e.line else 0}: {e.message}" }
   "accepted"

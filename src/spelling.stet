@@ -12,21 +12,49 @@ pub fn words(line: Str) -> List<Text> {
   spaced.words().map(word => copy word)
 }
 
-// Two names are the same if their keys are. A gap between digits counts, since 1.5 isn't 15.
+// Two names can be the same only if their keys are. A key has no spaces, periods or commas, except
+// that a gap between digits counts, since 1.5 isn't 15.
 pub fn name_key(name: Str) -> Text {
-  var kept = "", previous = Char(' '), is_after_gap = false
-  for char in name.chars {
-    if char is '.' | ',' {
+  var key = "", previous = Char(' '), is_after_gap = false
+  for char in folded(name).chars {
+    if char.is_space() or char is '.' | ',' {
       is_after_gap = true
-    } else if not unicode.is_default_ignorable(char) {
-      if is_after_gap and unicode.is_digit(previous) and unicode.is_digit(char) { kept.push(' ') }
-      kept.push_char(char)
-      previous = char
-      is_after_gap = false
+      continue
+    }
+
+    if is_after_gap and unicode.is_digit(previous) and unicode.is_digit(char) { key.push(' ') }
+    key.push_char(char)
+    previous = char
+    is_after_gap = false
+  }
+
+  key
+}
+
+// True if the names have the same words. Periods and commas may part words, as in St.John, or count
+// for nothing, as in N.W.
+pub fn have_same_words(first: Str, second: Str) -> Bool {
+  name_words(first, mark: " ") == name_words(second, mark: " ")
+    or name_words(first, mark: "") == name_words(second, mark: "")
+}
+
+fn name_words(name: Str, mark: Str) -> List<Text> {
+  words(folded(name).replace(".", mark).replace(",", mark))
+}
+
+// Evens out case, and what a word processor puts in: invisible characters, curly apostrophes and
+// dashes.
+fn folded(name: Str) -> Text {
+  var plain = ""
+  for char in name.chars {
+    match char {
+      '`' | '\u{b4}' | '\u{2bb}' | '\u{2bc}' | '\u{2018}' | '\u{2019}' => plain.push('\'')
+      '\u{2010}'..='\u{2015}' | '\u{2212}' => plain.push('-')
+      else => if not unicode.is_default_ignorable(char) { plain.push_char(char) }
     }
   }
 
-  unicode.name_key(words(kept).join(" "))
+  unicode.name_key(plain)
 }
 
 // Returns a house such as 12, 12A or 7/2 in capitals and without leading zeros, or none if the

@@ -156,3 +156,10 @@ test "a mistake in an exception is refused" {
     == `1: expected "add HOUSE... before|after HOUSE"`
   expect refusal("together 1") == `1: expected "together HOUSE HOUSE..."`
 }
+
+test "an exception or a second range doesn't become part of a street's name" {
+  expect refusal("route A\nodd 1 to 9 {each("Elm St (skip 3)", "Elm St,skip 3", "skip 3 Elm St")}")
+    == "2: an exception needs a line of its own"
+  expect refusal("route A\n{each("odd 1 to 9 and 13 to 19", "at 1 to 9")} Elm St")
+    == "2: each range of houses needs an odd, even or both line of its own"
+}

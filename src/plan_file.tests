@@ -163,3 +163,33 @@ test "an exception or a second range doesn't become part of a street's name" {
   expect refusal("route A\n{each("odd 1 to 9 and 13 to 19", "at 1 to 9")} Elm St")
     == "2: each range of houses needs an odd, even or both line of its own"
 }
+
+test "however it's set off, what belongs on another line is refused on a stretch's line" {
+  stretch = each("odd 1 to 9", "at 1")
+  (keyword, houses) = each(
+    ("skip", "3, 5"),
+    ("EXCEPT", "3"),
+    ("Add", "1A after 1"),
+    ("together", "1 3"),
+    ("13 to", "19"),
+    ("even 2 TO", "8"),
+  )
+  (open, close) =
+    each((" ", " "), (",", ","), (" (", ") "), ("[", "]"), ("; ", ". "), ("\u{2014}", "\u{2014}"))
+  stray = "{open}{keyword}{each(" ", ": ", ":", " #")}{houses}{close}"
+  street = each("Elm St{stray}", "{stray}Elm St", "Elm St{stray}Upper Town")
+  problem = refusal("bins 2\nroute A\n{stretch} {street}")
+  expect problem.starts_with("3: ") and problem.ends_with("line of its own")
+}
+
+test "a street's name may have numbers, and words that are also keywords" {
+  street = each(
+    "8 Mile Rd",
+    "Old Skip Lane",
+    "Add Lane 2",
+    "Road to 5 Points",
+    "5th to Main Link",
+    "Skipton 2",
+  )
+  expect streets_of(street, street) == [street, street]
+}

@@ -26,6 +26,8 @@
   Mc Donald St and McDonald St, or S Park St and Spark St. They may or may not be one street.
 - A space, period or comma between digits keeps them apart, so Road 1.5 isn't Road 15.
 - Two streets with the same name need different names in the plan, such as Elm Street, Upper Town.
+- A street's name can't have skip, add, together or except just before a number, or a range such as
+  13 to 19, however it's punctuated.
 - A house begins with a digit. Its letters become capitals and its leading zeros are dropped, so
   012a is 12A.
 - Both ends of an odd or even stretch have to be on that side.

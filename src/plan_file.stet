@@ -1,4 +1,5 @@
 // Reads the planner's file. README.md describes its lines.
+import unicode
 import ./machine { Machine }
 import ./problem { Problem }
 import ./routes { Description }
@@ -105,7 +106,7 @@ fn Reader.add_stretch(edit self, line: Line, houses: Houses, street_words: [Text
   name = street_words.join(" ")
   key = spelling.name_key(name)
   if key.is_empty() { fail line.problem("this stretch has no street") }
-  if has_exception(street_words) { fail line.problem("an exception needs a line of its own") }
+  line.refuse_strays(name)
 
   // Mc Donald St may be McDonald St, but S Park St isn't Spark St. Only the planner can say.
   first = @streets.get_or_insert(key, Street { line: line.number, name })
@@ -117,14 +118,24 @@ fn Reader.add_stretch(edit self, line: Line, houses: Houses, street_words: [Text
   route.stretches.push(Stretch { line: line.number, street: first.name, houses })
 }
 
-// Taken as part of the name, "skip 13" would make a new street, and might hide an overlap.
-fn has_exception(street_words: [Text]) -> Bool {
-  for at in 1..street_words.size - 1 {
-    is_keyword = street_words[at].lower_ascii() is "skip" | "add" | "together" | "except"
-    if is_keyword and street_words[at + 1][0].is_digit() { return true }
-  }
+// Taken as part of the name, "(skip 13)" or "and 21 to 29" would make a new street, and might hide
+// an overlap.
+fn Line.refuse_strays(self, street: Str) {
+  parts = unicode
+    .split_where(street, char => char.is_space() or unicode.is_punctuation_or_symbol(char))
+    .filter(part => not part.is_empty())
+  for at in 0..parts.size - 1 {
+    if not parts[at + 1][0].is_digit() { continue }
+    keyword = parts[at].lower_ascii()
+    if keyword is "skip" | "add" | "together" | "except" {
+      fail @problem("an exception needs a line of its own")
+    }
 
-  false
+    // The street comes straight after a house, so that's what its first word follows.
+    if keyword == "to" and (at == 0 or parts[at - 1][0].is_digit()) {
+      fail @problem("each range of houses needs an odd, even or both line of its own")
+    }
+  }
 }
 
 fn Reader.add_exception(edit self, line: Line, change: Change) {

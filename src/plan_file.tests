@@ -193,3 +193,8 @@ test "a street's name may have numbers, and words that are also keywords" {
   )
   expect streets_of(street, street) == [street, street]
 }
+
+test "a comment doesn't swallow the stretch that an editor shows on the next line" {
+  expect refusal("bins 2\nroute A\nat 1 Elm St\n# the far end\rat 9 Elm St")
+    == "4: this line has a control character"
+}

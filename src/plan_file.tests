@@ -198,3 +198,20 @@ test "a comment doesn't swallow the stretch that an editor shows on the next lin
   expect refusal("bins 2\nroute A\nat 1 Elm St\n# the far end\rat 9 Elm St")
     == "4: this line has a control character"
 }
+
+// These are all of the line breaks that Unicode has.
+test "however the line before it ends, a stretch is read or the plan is refused" {
+  line_break = each("\n", "\r\n", "\r", "\u{b}", "\u{c}", "\u{85}", "\u{2028}", "\u{2029}")
+  earlier =
+    each("", "  ", "# note", "  #note", "#5", "at 1 Oak St", "at 1 Oak St # note", "passes 2")
+  file = parse("bins 2\nroute A\n{earlier}{line_break}at 9 Elm St") catch e {
+    expect e.line == 3 and not line_break.ends_with("\n")
+    return
+  }
+
+  expect file.routes[0].stretches.last()?.street == "Elm St"
+}
+
+test "a comment may have marks of direction, and a page break beside it" {
+  expect refusal("\u{c}# \u{200f}note\u{c}\nbins 2\nroute A") == "accepted"
+}

@@ -40,6 +40,7 @@
 - A list of houses or bins may have commas, keywords may be in any case, and indenting is optional.
 - A word that begins with # starts a comment, unless it's within a line and a digit follows, as in
   County Road #5.
+- A line ends with LF or CR LF. One with any other line break inside it is refused, even a comment.
 - A machine needs two free bins. A route needs a stop, and a name of its own.
 - Only the first mistake in a plan is reported, but overlaps are listed together.
 - A run ends only when the next route wouldn't fit, and takes at least one pass.

@@ -44,7 +44,7 @@ pub fn parse(text: Str) -> PlanFile {
 // comment, since a name may be County Road #5.
 fn split_line(number: Int, typed: Str) -> Line? {
   words = spelling.words(typed)
-  if (try words.first()).starts_with("#") { return none }
+  if (try words.first()).starts_with("#") and not has_line_break(typed) { return none }
   if typed.chars.any(char => char != '\t' and char.is_unsafe_to_print()) {
     fail Problem { line: number, message: "this line has a control character" }
   }
@@ -52,6 +52,12 @@ fn split_line(number: Int, typed: Str) -> Line? {
   end = words.find_where(word => word.starts_with("#") and word.get(1) is not some('0'..='9'))
     else words.size
   Line { number, keyword: words[0].lower_ascii(), rest: words[1..end] }
+}
+
+// An editor may show what follows one of these on a new line, so a comment mustn't hide it.
+fn has_line_break(typed: Str) -> Bool {
+  unicode.trim(typed).chars
+    .any(char => char is '\r' | '\u{b}' | '\u{c}' | '\u{85}' | '\u{2028}' | '\u{2029}')
 }
 
 fn Reader.read_line(edit self, line: Line) {

@@ -10,6 +10,13 @@ test "a stretch that could never fit is refused without being expanded" {
   }
 }
 
+test "a mistyped number is refused, even if the machine could sort that many stops" {
+  stretch = each("both 0 to 9223372036854775807", "even 8 to 294967296", "odd 19999999 to 1")
+  expect Plan.from_text("bins 3333\npasses 6\nroute A\n{stretch} Elm St") fails Refusal {
+    problems: [Problem { line: 4, message: "a stretch's ends can't be more than 1,000,000 apart" }],
+  }
+}
+
 test "a long stretch is accepted if its exceptions make it fit" {
   plan = Plan.from_text("bins 2\npasses 1\nroute A\nboth 1 to 6 Elm St\nskip 1 2\ntogether 3 4 5")
   expect plan.summary() == "Run 1: 2 stops, 1 pass\n  Route A: 2 stops, 4 addresses\n"

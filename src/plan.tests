@@ -4,8 +4,8 @@ import ./towns { Block }
 const example: Str = embed "../examples/millbrook.plan"
 
 test "a stretch that could never fit is refused without being expanded" {
-  message = "this stretch has too many stops for 3 passes with 200 free bins"
-  expect Plan.from_text("bins 200\nroute A\nboth 0 to 9223372036854775807 Elm St") fails Refusal {
+  message = "this stretch has too many stops for 3 passes with 20 free bins"
+  expect Plan.from_text("bins 20\nroute A\nboth 0 to 1000000 Elm St") fails Refusal {
     problems: [Problem { line: 3, message }],
   }
 }

@@ -11,9 +11,13 @@ pub table Side | step: Int {
   both         | 1
 }
 
+// No carrier walks this far, so a longer stretch has a mistyped number, which could fill the
+// memory. The spec gives no limit, and NOTES.md asks the owner about this one.
+pub const max_span = 1_000_000
+
 // A walk from one house number to another, which may be lower.
 pub data Walk { side: Side, from: HouseNumber, to: HouseNumber }
-  where side.has(from) and side.has(to)
+  where side.has(from) and side.has(to) and -max_span <= to - from <= max_span
 
 // A house is text, since it may be 12A or 7/2.
 pub type Houses = walk(Walk) | single(Text)

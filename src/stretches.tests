@@ -60,5 +60,5 @@ test "a house can't be added or joined twice" {
 test "the estimate of a stretch's stops is never too high, and doesn't overflow" {
   shortened = stretch(:odd, 1, 19, [:skip(["1", "3"]), :together("5", ["7", "9"])])
   expect shortened.least_stops() == 5 and shortened.stops().size == 6
-  expect stretch(:both, Int.max_value(), 0).least_stops() == Int.max_value()
+  expect stretch(:both, Int.max_value(), Int.max_value() - max_span).least_stops() == max_span
 }

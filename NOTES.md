@@ -8,6 +8,9 @@
   and assumes that the mail is separated by run before the first pass.
 - **Should routes be reordered to save a run?** They aren't. The planner's order is taken to be the
   order of dispatch, and a small edit shouldn't rearrange every run.
+- **How long may a stretch be?** The spec gives no limit, but a mistyped number could fill the
+  memory. So a stretch is refused if its ends are more than 1,000,000 apart. Nothing limits a whole
+  plan, which takes about 350 MB for each million addresses.
 
 ## Rules that must always hold
 1. If I follow the reloading instructions, any deck comes out in exact delivery order, with each

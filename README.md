@@ -44,7 +44,7 @@ the output can't be written.
 | `reserve BIN...` | These bins get no mail |
 | `passes N` | The most passes that a run may take. It's 3 if you leave this out |
 | `route NAME` | Begins a route. Its stretches follow, in walking order |
-| `odd FROM to TO STREET`, or `even` | One side of a street, walked from the first number to the second, up or down |
+| `odd FROM to TO STREET`, or `even` | One side of a street, walked from the first number to the second, up or down. They can be up to 1,000,000 apart |
 | `both FROM to TO STREET` | Every number, crossing from side to side |
 | `at HOUSE STREET` | One house, such as 13, 12A or 7/2 |
 | `skip HOUSE...` | Leaves houses out of the stretch above. Another stretch may then have them |

@@ -59,8 +59,7 @@ fn Plan.of(file: PlanFile) -> Plan {
   Plan { machine: file.machine, runs: runs.make_runs(file.machine, expanded) }
 }
 
-// This comes before expanding, so that a mistyped number gets a message and doesn't fill the
-// memory.
+// This comes before expanding, so that a mistyped number is reported on its own line.
 fn refuse_huge_stretches(machine: Machine, description: Description) {
   // It never turns away a route that would fit.
   claim if description.expand() returns route

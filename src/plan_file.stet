@@ -99,6 +99,12 @@ fn Reader.add_walk(edit self, line: Line, side: Side) {
 
   from = line.house_number(line.rest[0], side)
   to = line.house_number(line.rest[2], side)
+  if (to - from).abs() > stretches.max_span {
+    fail line.problem(
+      "a stretch's ends can't be more than {stretches.max_span.with_commas()} apart"
+    )
+  }
+
   @add_stretch(line, :walk(Walk { side, from, to }), line.rest[3..])
 }
 

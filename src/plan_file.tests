@@ -215,3 +215,10 @@ test "however the line before it ends, a stretch is read or the plan is refused"
 test "a comment may have marks of direction, and a page break beside it" {
   expect refusal("\u{c}# \u{200f}note\u{c}\nbins 2\nroute A") == "accepted"
 }
+
+test "a stretch's ends may be a million apart, and no more" {
+  expect refusal("bins 2\nroute A\nboth {each("1 to 1000001", "1000001 to 1")} Elm St")
+    == "accepted"
+  expect refusal("route A\nboth {each("1 to 1000002", "1000002 to 1")} Elm St")
+    == "2: a stretch's ends can't be more than 1,000,000 apart"
+}

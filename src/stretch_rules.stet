@@ -101,6 +101,40 @@ pub spec fn keeps_walking_order(stops: [Stop], houses: Houses, exceptions: [Exce
   }
 }
 
+// True if the houses are where `add` and `together` put them, unless a later exception moves one.
+pub spec fn keeps_exceptions(stops: [Stop], exceptions: [Exception]) -> Bool {
+  every first: Text {
+    every second: Text {
+      match last_to_move(first, second, exceptions) {
+        some(change) => change.has_placed(first, second, stops)
+        none => true
+      }
+    }
+  }
+}
+
+spec fn last_to_move(first: Text, second: Text, exceptions: [Exception]) -> Change? {
+  last = try exceptions.last()
+  if last.change.named().has(first) or last.change.named().has(second) { return last.change }
+  last_to_move(first, second, exceptions[..exceptions.size - 1])
+}
+
+// False if the change asks for these two houses to be in order, or together, and they aren't.
+spec fn Change.has_placed(self, first: Text, second: Text, stops: [Stop]) -> Bool {
+  match self {
+    :skip(_) => true
+    :add(houses, :before, neighbor) => if houses.has(first) and second == neighbor {
+      comes_before(stops, first, second)
+    }
+    :add(houses, :after, neighbor) => if first == neighbor and houses.has(second) {
+      comes_before(stops, first, second)
+    }
+    :together(host, others) => if first == host and others.has(second) {
+      share_a_stop(stops, first, second)
+    }
+  }
+}
+
 // True if all but the named houses are as they were: there or not, in order, and sharing or not.
 spec fn leaves_others(before: [Stop], after: [Stop], named: [Text]) -> Bool {
   (every house: Text {

@@ -11,6 +11,18 @@
 - **How long may a stretch be?** The spec gives no limit, but a mistyped number could fill the
   memory. So a stretch is refused if its ends are more than 1,000,000 apart. Nothing limits a whole
   plan, which takes about 350 MB for each million addresses.
+- **Should streets be checked against a list?** They aren't, so a slip can make a new street with no
+  warning. Its real mail is then in no table, and an overlap can be missed. `Elm St #13 is vacant`
+  is all one name, `County Road # 5` is County Road, and `at 12 1/2 Elm St` is 12 on "1/2 Elm St".
+  Kings Row isn't King's Row, IŞIK isn't Işık, and house 12-A isn't 12A.
+- **Should S Park St and Spark St be allowed in one plan?** Names that differ only in where the words
+  break are refused, since they may be one street, as with Mc Donald St and McDonald St. If they're
+  two, one has to be renamed, as to South Park St.
+- **Should `together` be refused if it breaks up an earlier one?** It moves only the houses that it
+  names, so after `together 1 3`, `together 5 3` leaves 1 at a stop of its own, with no warning. It
+  could be refused, or bring the whole stop.
+- **Should a comma in a list need a space after it?** It doesn't, so `skip 1,003` skips 1 and 3, and
+  `reserve 1,024` reserves 1 and 24. Requiring the space would refuse those, but also `skip 3,5`.
 
 ## Rules that must always hold
 1. If I follow the reloading instructions, any deck comes out in exact delivery order, with each
@@ -25,8 +37,6 @@
 - Street and route names are the same whatever their case, spacing, periods and commas, and whichever
   kind of apostrophe or dash they have. The files use a street's first spelling. Abbreviations
   aren't expanded, so Elm St isn't Elm Street.
-- A plan is refused if it has two streets whose names differ only in where the words break, such as
-  Mc Donald St and McDonald St, or S Park St and Spark St. They may or may not be one street.
 - A space, period or comma between digits keeps them apart, so Road 1.5 isn't Road 15.
 - Two streets with the same name need different names in the plan, such as Elm Street, Upper Town.
 - A street's name can't have skip, add, together or except just before a number, or a range such as
@@ -36,13 +46,11 @@
 - Both ends of an odd or even stretch have to be on that side.
 - Exceptions apply in the order they're written, each on its own line. One that names a house that
   isn't in its stretch is refused, as is adding a house that's already there.
-- `together` moves only the houses that it names, so after `together 1 3`, `together 5 1` leaves 3
-  at a stop of its own. It's refused for houses that already share a stop.
+- `together` is refused for houses that already share a stop.
 - A house that's added beside one at a shared stop goes before or after that whole stop.
 - A skipped house that no other stretch has is in no table.
 - A list of houses or bins may have commas, keywords may be in any case, and indenting is optional.
-- A word that begins with # starts a comment, unless it's within a line and a digit follows, as in
-  County Road #5.
+- A line that begins with # is a comment, even if a digit follows.
 - A line ends with LF or CR LF. One with any other line break inside it is refused, even a comment.
 - A machine needs two free bins. A route needs a stop, and a name of its own.
 - Only the first mistake in a plan is reported, but overlaps are listed together.

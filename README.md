@@ -18,6 +18,9 @@ to be new or empty:
 | run-1-deck.csv, … | A shuffled card for each address. Once sorted, its `place` column reads 1, 2, 3… `--seed N` gives another shuffle |
 | addresses.csv | The run, route and stop of each address |
 
+An empty folder is replaced by the full one, so it can't be `.` or a link, and it loses its group and
+any special permissions. To keep those, write to a new folder inside it.
+
 It exits with 1 if the plan is refused, 2 for a wrong option or a file that can't be read, and 3 if
 the output can't be written.
 
@@ -51,6 +54,9 @@ the output can't be written.
 | `add HOUSE... after HOUSE`, or `before` | Adds a stop for each house to the stretch above |
 | `together HOUSE HOUSE...` | These houses of the stretch above share a stop, where the first of them is |
 
+A street's name is the rest of its line, up to a comment. A comment begins with a space and `#`, but
+`#5` is part of a name. So write `# 13 is vacant` and `County Road #5`, and not the other way around.
+
 Routes fill runs in the order they're written, and are never split. With B free bins, a run of P
 passes holds up to B^P stops.
 
@@ -65,9 +71,10 @@ Proved of the stops:
   No address is at two stops, so each belongs to exactly one.
 - A route's stops are those of its stretches, in the order they're written. Within a stretch, the
   houses that no exception moves are at different stops, in walking order.
-- `skip` removes its houses, `add` puts a stop for each just before or after its neighbor's, and
-  `together` brings its houses to the first one's stop. None changes the order of the other houses,
-  or which of them share a stop.
+- An added house is before or after its neighbor, as asked, and houses that are put `together` share
+  the first one's stop, unless a later exception moves one of them.
+- Each exception, taken alone, leaves the other houses in order and sharing the stops that they did,
+  and `add` gives each house a stop of its own, right beside its neighbor's.
 - Grouping into runs keeps every route whole and in order.
 
 Proved of the tables:
@@ -85,12 +92,12 @@ Proved of refusals:
 - An exception is refused only if it names a house that isn't there, adds one that is, lists one
   twice, or joins two that already share a stop.
 - Apart from those, a plan that has been read is refused only if a route has no stops or too many
-  for a run, or if an address is listed twice among the stops. So the early refusal of a very long
-  stretch never turns away a plan that would fit.
+  for a run, or if an address is listed twice among the stops.
 - `check` writes no file, and neither does a plan that's refused.
 
 Only tested:
-- Reading the plan, matching spellings, and the words and line numbers of messages.
+- Reading the plan and refusing a mistyped line, and the words and line numbers of messages.
+- Deciding whether two spellings are one street or one house. An overlap is found only if they match.
 - instructions.txt, which has to list the bins in the planned order, and addresses.csv, by which
   mail is separated into runs. The tests follow the written files, for generated towns and for a
   city of 220,000 addresses, and compare the mail with an order that's worked out separately. The

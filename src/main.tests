@@ -114,3 +114,25 @@ test "two plans written at once to one folder aren't mixed" with scenarios {
     check_concurrent("write small out", "write town out", busy: ["busy"])
   })
 }
+
+// Both commands have to refuse the plan in the same words, and write nothing.
+fn expect_refused(text: Str, line: Int, message: Str) {
+  write_file("a.plan", text)
+  refused = CommandResult { exit_code: 1, stderr: "a.plan:{line}: {message}\n" }
+  expect run_command("check a.plan") == refused
+  expect run_command("write a.plan out") == refused
+  expect read_file("out/addresses.csv") is none
+}
+
+test "a # that could be part of a street's name or begin a comment is refused" with scenarios {
+  stretch = each(
+    "odd 1 to 19 Elm St #13 is vacant",
+    "odd 1 to 19 Elm St # 13 is vacant",
+    "odd 1 to 19 Elm St# north side",
+    "both 1 to 8 County Road # 5",
+    "both 1 to 8 County Road #5",
+  )
+  message = "a street's name can't have a #, and a comment here needs a space before its # and "
+    + `can't begin with a digit. Write "County Road 5" or "Elm St # No. 13 is vacant"`
+  with_tool(() => expect_refused("bins 30\nroute North\neven 2 to 8 Elm St\n{stretch}", 4, message))
+}

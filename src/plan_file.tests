@@ -7,7 +7,7 @@ test "every kind of line is read" {
     passes 2
 
     route North #1
-      odd 9 to 1 County Road #5
+      odd 9 to 1 County Road 5
         skip 3,5
         add 7a 7b before 7
         together 1 9
@@ -18,7 +18,7 @@ test "every kind of line is read" {
   expect file.machine.reserved == [1, 5, 12]
   county_road = Stretch {
     line: 8,
-    street: "County Road #5",
+    street: "County Road 5",
     houses: :walk(Walk { side: :odd, from: 9, to: 1 }),
     exceptions: [
       Exception { line: 9, change: :skip(["3", "5"]) },
@@ -192,6 +192,37 @@ test "a street's name may have numbers, and words that are also keywords" {
     "Skipton 2",
   )
   expect streets_of(street, street) == [street, street]
+}
+
+test "a stretch with a # is on the street before it if that's plainly a comment, or else refused" {
+  stretch = each("odd 1 to 9", "EVEN 2 to 8", "both 1 to 8", "at 1")
+  before = each("", " ", "\t", "\u{a0}")
+  after = each("", " ", "\t\u{2003} ")
+  (rest, is_number) = each(
+    ("13 is vacant", true),
+    ("5 # north side", true),
+    ("\u{ff15}", true),
+    ("No. 13, as is#15 and # 17", false),
+    ("#5", false),
+    ("", false),
+  )
+  is_comment = before != "" and not is_number
+  file = parse("bins 2\nroute A\n{stretch} Road 7{before}#{after}{rest}") catch e {
+    expect e.line == 3 and not is_comment
+    return
+  }
+
+  expect file.routes[0].stretches[0].street == "Road 7" and is_comment
+}
+
+test "a route's name may have a #, and a comment on any other line may begin with a digit" {
+  name = each("#5", "North# side", "North #1 and #2")
+  lines: List<Text> = ["bins 4", "reserve 1", "passes 2", "route {name}"]
+  exceptions: List<Text> = ["skip 3", "add 1A after 1", "together 5 7", "#5"]
+  comment = each(" # 13 is vacant\n", " #note\n")
+  file = parse("{lines.join(comment)}{comment}odd 1 to 9 Elm St\n{exceptions.join(comment)}")
+  expect file == parse("{lines.join("\n")}\nodd 1 to 9 Elm St\n{exceptions.join("\n")}")
+  expect file.routes[0].name == name
 }
 
 test "a comment doesn't swallow the stretch that an editor shows on the next line" {

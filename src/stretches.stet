@@ -22,6 +22,9 @@ pub data Walk { side: Side, from: HouseNumber, to: HouseNumber }
 // A house is text, since it may be 12A or 7/2.
 pub type Houses = walk(Walk) | single(Text)
 
+// A # begins a comment, so a name that had one would have taken in part of a comment.
+pub type StreetName = Text where not it.has('#')
+
 pub type Place = before | after
 
 pub type Change =
@@ -30,7 +33,7 @@ pub type Change =
   | together(first: Text, others: List<Text>)
 
 pub data Exception { line: Int, change: Change }
-pub data Stretch { line: Int, street: Text, houses: Houses, exceptions: List<Exception> = [] }
+pub data Stretch { line: Int, street: StreetName, houses: Houses, exceptions: List<Exception> = [] }
 
 // One place where the carrier leaves mail. `line` is that of its stretch.
 pub data Stop { line: Int, street: Text, houses: List<Text> }

@@ -81,7 +81,7 @@ pub fn Town.least_passes(self, free_count: Int) -> Int {
 // The machine's lines go last, so that they don't move the stretches'.
 pub fn Town.plan_text(self, machine: Str) -> Text { "{@lines.join("\n")}\n{machine}" }
 
-const shared_streets: List<Text> = ["Elm St", "King's Row, Upper", "Road #5"]
+const shared_streets: List<Text> = ["Elm St", "King's Row, Upper", "Road 5"]
 
 fn House.name(self) -> Text {
   match @suffix {

@@ -12,8 +12,8 @@
   memory. So a stretch is refused if its ends are more than 1,000,000 apart. Nothing limits a whole
   plan, which takes about 350 MB for each million addresses.
 - **Should streets be checked against a list?** They aren't, so a slip can make a new street with no
-  warning. Its real mail is then in no table, and an overlap can be missed. `Elm St #13 is vacant`
-  is all one name, `County Road # 5` is County Road, and `at 12 1/2 Elm St` is 12 on "1/2 Elm St".
+  warning. Its real mail is then in no table, and an overlap can be missed.
+  `at 12 1/2 Elm St` is 12 on "1/2 Elm St".
   Kings Row isn't King's Row, IŞIK isn't Işık, and house 12-A isn't 12A.
 - **Should S Park St and Spark St be allowed in one plan?** Names that differ only in where the words
   break are refused, since they may be one street, as with Mc Donald St and McDonald St. If they're
@@ -32,6 +32,7 @@
 4. No run takes more passes than its stops require, or more than I allow.
 5. Every route is in exactly one run, whole.
 6. I never get half a set of files, or a mix of two plans, and no file of mine is overwritten.
+7. No part of a comment ever ends up in a street's name.
 
 ## Other rules
 - Street and route names are the same whatever their case, spacing, periods and commas, and whichever
@@ -51,6 +52,8 @@
 - A skipped house that no other stretch has is in no table.
 - A list of houses or bins may have commas, keywords may be in any case, and indenting is optional.
 - A line that begins with # is a comment, even if a digit follows.
+- Around a stretch's first #, a digit of any script counts, and so does any kind of white space. A
+  zero-width character isn't a space.
 - A line ends with LF or CR LF. One with any other line break inside it is refused, even a comment.
 - A machine needs two free bins. A route needs a stop, and a name of its own.
 - Only the first mistake in a plan is reported, but overlaps are listed together.

@@ -54,8 +54,16 @@ the output can't be written.
 | `add HOUSE... after HOUSE`, or `before` | Adds a stop for each house to the stretch above |
 | `together HOUSE HOUSE...` | These houses of the stretch above share a stop, where the first of them is |
 
-A street's name is the rest of its line, up to a comment. A comment begins with a space and `#`, but
-`#5` is part of a name. So write `# 13 is vacant` and `County Road #5`, and not the other way around.
+A comment begins with a space and `#`, except that `#5` is part of a route's name. A street's name is
+the rest of its line, up to a comment.
+
+These are refused, since they could be misread:
+
+| What's refused | Such as | Write instead |
+|-|-|-|
+| A `#` in a street's name | `County Road #5` | `County Road 5` |
+| A stretch's comment with no space before it | `Elm St# north side` | `Elm St # north side` |
+| A stretch's comment that begins with a digit | `Elm St # 13 is vacant` | `Elm St # No. 13 is vacant` |
 
 Routes fill runs in the order they're written, and are never split. With B free bins, a run of P
 passes holds up to B^P stops.

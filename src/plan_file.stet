@@ -4,17 +4,19 @@ import ./machine { Machine }
 import ./problem { Problem }
 import ./routes { Description }
 import ./spelling
-import ./stretches { Change, Exception, HouseNumber, Houses, Place, Side, Stretch, Walk }
+import ./stretches {
+  Change, Exception, HouseNumber, Houses, Place, Side, StreetName, Stretch, Walk,
+}
 
 const default_passes = 3
 
 pub data PlanFile { machine: Machine, routes: List<Description> }
 
-// A line of the file, in words, without its comment.
-data Line { number: Int, keyword: Text, rest: List<Text> }
+// A line of the file, in words. Its comment, if it has one, starts with the #.
+data Line { number: Int, keyword: Text, rest: List<Text>, comment: Text }
 
 data Number { line: Int, value: Int }
-data Street { line: Int, name: Text }
+data Street { line: Int, name: StreetName }
 
 type Reader {
   bins: Number? = none,
@@ -41,7 +43,7 @@ pub fn parse(text: Str) -> PlanFile {
 }
 
 // Returns none for a blank line or a comment. Within a line, a # before a digit doesn't begin a
-// comment, since a name may be County Road #5.
+// comment, since a route's name may be North #5.
 fn split_line(number: Int, typed: Str) -> Line? {
   words = spelling.words(typed)
   if (try words.first()).starts_with("#") and not has_line_break(typed) { return none }
@@ -51,7 +53,8 @@ fn split_line(number: Int, typed: Str) -> Line? {
 
   end = words.find_where(word => word.starts_with("#") and word.get(1) is not some('0'..='9'))
     else words.size
-  Line { number, keyword: words[0].lower_ascii(), rest: words[1..end] }
+  comment = words[end..].join(" ")
+  Line { number, keyword: words[0].lower_ascii(), rest: words[1..end], comment }
 }
 
 // An editor may show what follows one of these on a new line, so a comment mustn't hide it.
@@ -119,6 +122,7 @@ fn Reader.add_stretch(edit self, line: Line, houses: Houses, street_words: [Text
   key = spelling.name_key(name)
   if key.is_empty() { fail line.problem("this stretch has no street") }
   line.refuse_strays(name)
+  line.refuse_unclear_comment(name)
 
   // Mc Donald St may be McDonald St, but S Park St isn't Spark St. Only the planner can say.
   first = @streets.get_or_insert(key, Street { line: line.number, name })
@@ -147,6 +151,17 @@ fn Line.refuse_strays(self, street: Str) {
     if keyword == "to" and (at == 0 or parts[at - 1][0].is_digit()) {
       fail @problem("each range of houses needs an odd, even or both line of its own")
     }
+  }
+}
+
+// Nothing tells the comment in "Elm St #13 is vacant" from the name in "County Road # 5".
+fn Line.refuse_unclear_comment(self, street: Str) {
+  opening = @comment.trim_prefix("#").trim_start().chars.first()
+  if street.has('#') or (opening is some(char) and unicode.is_digit(char)) {
+    fail @problem(
+      "a street's name can't have a #, and a comment here needs a space before its # and "
+        + `can't begin with a digit. Write "County Road 5" or "Elm St # No. 13 is vacant"`
+    )
   }
 }
 

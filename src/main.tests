@@ -136,3 +136,9 @@ test "a # that could be part of a street's name or begin a comment is refused" w
     + `can't begin with a digit. Write "County Road 5" or "Elm St # No. 13 is vacant"`
   with_tool(() => expect_refused("bins 30\nroute North\neven 2 to 8 Elm St\n{stretch}", 4, message))
 }
+
+test "a house's fraction isn't taken for the start of its street" with scenarios {
+  text = "bins 30\nroute North\neven 2 to 12 Elm St\nat 12 {each("1/2", "½")} Elm St"
+  message = "a street's name can't begin with a fraction. Write the house as one word, as in 12-1/2"
+  with_tool(() => expect_refused(text, 4, message))
+}

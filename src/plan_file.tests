@@ -194,6 +194,30 @@ test "a street's name may have numbers, and words that are also keywords" {
   expect streets_of(street, street) == [street, street]
 }
 
+test "a fraction stays with its house, or else the stretch is refused" {
+  stretch = each("at 12", "at 12A", "odd 1 to 9", "even 2 to 12", "both 1 to 12")
+  gap = each("-", " ", "\t", "\u{a0}")
+  fraction = each("1/2", "3/4", "11/016", "½")
+  after = each(" ", "\u{2003}", ", ", ",", ". ")
+  is_one_house = stretch.starts_with("at") and gap == "-" and after is " " | "\u{2003}"
+  file = parse("bins 2\nroute A\n{stretch}{gap}{fraction}{after}Elm St") catch e {
+    expect e.line == 3 and not is_one_house
+    return
+  }
+
+  house = "{stretch.trim_prefix("at ")}-{fraction}"
+  expect file.routes[0].stretches == [Stretch { line: 3, street: "Elm St", houses: :single(house) }]
+  expect is_one_house
+}
+
+test "a street's name may have a fraction, unless that's its whole first word" {
+  street =
+    each("25 1/2 Road", "Road ½", "1/2-Mile Rd", "½Mile Rd", "1/2/3 Rd", "1/ Rd", "/2 Rd", "A/2 Rd")
+  expect streets_of(street, street) == [street, street]
+  expect refusal("route A\nat 1 {each("1/2", "½ # note", "\u{ff11}/\u{ff12} Rd")}")
+    .starts_with("2: a street's name can't begin with a fraction")
+}
+
 test "a stretch with a # is on the street before it if that's plainly a comment, or else refused" {
   stretch = each("odd 1 to 9", "EVEN 2 to 8", "both 1 to 8", "at 1")
   before = each("", " ", "\t", "\u{a0}")

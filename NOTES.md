@@ -13,7 +13,6 @@
   plan, which takes about 350 MB for each million addresses.
 - **Should streets be checked against a list?** They aren't, so a slip can make a new street with no
   warning. Its real mail is then in no table, and an overlap can be missed.
-  `at 12 1/2 Elm St` is 12 on "1/2 Elm St".
   Kings Row isn't King's Row, IŞIK isn't Işık, and house 12-A isn't 12A.
 - **Should S Park St and Spark St be allowed in one plan?** Names that differ only in where the words
   break are refused, since they may be one street, as with Mc Donald St and McDonald St. If they're
@@ -42,6 +41,8 @@
 - Two streets with the same name need different names in the plan, such as Elm Street, Upper Town.
 - A street's name can't have skip, add, together or except just before a number, or a range such as
   13 to 19, however it's punctuated.
+- A fraction counts as a street's first word in any script's digits, and if a period or comma ends
+  it, as in `at 12 1/2, Elm St`. 1/2-Mile Road and 25 1/2 Road are allowed.
 - A house begins with a digit. Its letters become capitals and its leading zeros are dropped, so
   012a is 12A.
 - Both ends of an odd or even stretch have to be on that side.

@@ -64,6 +64,7 @@ These are refused, since they could be misread:
 | A `#` in a street's name | `County Road #5` | `County Road 5` |
 | A stretch's comment with no space before it | `Elm St# north side` | `Elm St # north side` |
 | A stretch's comment that begins with a digit | `Elm St # 13 is vacant` | `Elm St # No. 13 is vacant` |
+| A street whose first word is a fraction | `at 12 1/2 Elm St` | `at 12-1/2 Elm St` |
 
 Routes fill runs in the order they're written, and are never split. With B free bins, a run of P
 passes holds up to B^P stops.

@@ -123,6 +123,11 @@ fn Reader.add_stretch(edit self, line: Line, houses: Houses, street_words: [Text
   if key.is_empty() { fail line.problem("this stretch has no street") }
   line.refuse_strays(name)
   line.refuse_unclear_comment(name)
+  if spelling.starts_with_fraction(name) {
+    fail line.problem(
+      "a street's name can't begin with a fraction. Write the house as one word, as in 12-1/2"
+    )
+  }
 
   // Mc Donald St may be McDonald St, but S Park St isn't Spark St. Only the planner can say.
   first = @streets.get_or_insert(key, Street { line: line.number, name })

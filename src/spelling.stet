@@ -38,6 +38,16 @@ pub fn have_same_words(first: Str, second: Str) -> Bool {
     or name_words(first, mark: "") == name_words(second, mark: "")
 }
 
+// True if the name's first word is ½, or a fraction such as 1/2. A period or comma ends a word.
+pub fn starts_with_fraction(name: Str) -> Bool {
+  if not name.has('/') and not name.contains("½") { return false }  // Finding words is slow.
+  word = name_words(name, mark: " ").first() else return false
+  (top, some(bottom)) = word.cut('/') else return word == "½"
+  is_number(top) and is_number(bottom)
+}
+
+fn is_number(word: Str) -> Bool { not word.is_empty() and word.chars.all(unicode.is_digit) }
+
 fn name_words(name: Str, mark: Str) -> List<Text> {
   words(folded(name).replace(".", mark).replace(",", mark))
 }

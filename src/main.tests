@@ -142,3 +142,10 @@ test "a house's fraction isn't taken for the start of its street" with scenarios
   message = "a street's name can't begin with a fraction. Write the house as one word, as in 12-1/2"
   with_tool(() => expect_refused(text, 4, message))
 }
+
+test "together doesn't take a house away from one that it was put with" with scenarios {
+  text = "bins 30\nroute North\nodd 1 to 9 Elm St\ntogether 1 3\ntogether 5 3"
+  message = "3 Elm St already shares a stop. Put it first to bring other houses to that stop, "
+    + "or merge the together lines into one"
+  with_tool(() => expect_refused(text, 5, message))
+}

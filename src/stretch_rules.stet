@@ -135,6 +135,27 @@ spec fn Change.has_placed(self, first: Text, second: Text, stops: [Stop]) -> Boo
   }
 }
 
+// True if any two houses that a `together` names share a stop, unless one is skipped after it.
+pub spec fn keeps_together(stops: [Stop], exceptions: [Exception]) -> Bool {
+  every first: Text {
+    every second: Text {
+      if belong_together(first, second, exceptions) { share_a_stop(stops, first, second) }
+    }
+  }
+}
+
+spec fn belong_together(first: Text, second: Text, exceptions: [Exception]) -> Bool {
+  last = exceptions.last() else return false
+  if last.change is :skip(skipped) and (skipped.has(first) or skipped.has(second)) { return false }
+  if last.change is :together(host, others) and first != second {
+    if (first == host or others.has(first)) and (second == host or others.has(second)) {
+      return true
+    }
+  }
+
+  belong_together(first, second, exceptions[..exceptions.size - 1])
+}
+
 // True if all but the named houses are as they were: there or not, in order, and sharing or not.
 spec fn leaves_others(before: [Stop], after: [Stop], named: [Text]) -> Bool {
   (every house: Text {

@@ -92,6 +92,9 @@ pub fn Stretch.stops(self) -> List<Stop> {
   // The others are on the right side of their neighbor, or at the stop that they were to share.
   claim if succeeds { keeps_exceptions(result, @exceptions) }
 
+  // Only `skip` takes a house away from those that it was put together with.
+  claim if succeeds { keeps_together(result, @exceptions) }
+
   // No exception is passed over, and nothing else refuses a stretch.
   claim if succeeds { Stretch.apply.calls.size == @exceptions.size } else { Stretch.apply failed _ }
 
@@ -101,6 +104,7 @@ pub fn Stretch.stops(self) -> List<Stop> {
     invariant @are_own_stops(stops) and keeps_walking_order(stops, @houses, @exceptions[..done])
     invariant stops.size >= fewest_stops(@houses, @exceptions[..done])
     invariant keeps_exceptions(stops, @exceptions[..done])
+    invariant keeps_together(stops, @exceptions[..done])
     invariant Stretch.apply.calls.size == done
     invariant every house: Text {
       has_house(stops, house) == is_included(house, @houses, @exceptions[..done])

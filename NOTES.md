@@ -17,9 +17,6 @@
 - **Should S Park St and Spark St be allowed in one plan?** Names that differ only in where the words
   break are refused, since they may be one street, as with Mc Donald St and McDonald St. If they're
   two, one has to be renamed, as to South Park St.
-- **Should `together` be refused if it breaks up an earlier one?** It moves only the houses that it
-  names, so after `together 1 3`, `together 5 3` leaves 1 at a stop of its own, with no warning. It
-  could be refused, or bring the whole stop.
 - **Should a comma in a list need a space after it?** It doesn't, so `skip 1,003` skips 1 and 3, and
   `reserve 1,024` reserves 1 and 24. Requiring the space would refuse those, but also `skip 3,5`.
 
@@ -32,6 +29,8 @@
 5. Every route is in exactly one run, whole.
 6. I never get half a set of files, or a mix of two plans, and no file of mine is overwritten.
 7. No part of a comment ever ends up in a street's name.
+8. Houses that I put together share one stop in every plan that's accepted, unless I later skip one
+   of them, and then the rest still do.
 
 ## Other rules
 - Street and route names are the same whatever their case, spacing, periods and commas, and whichever
@@ -48,7 +47,8 @@
 - Both ends of an odd or even stretch have to be on that side.
 - Exceptions apply in the order they're written, each on its own line. One that names a house that
   isn't in its stretch is refused, as is adding a house that's already there.
-- `together` is refused for houses that already share a stop.
+- `together` is refused if a house after its first already shares a stop, even if the line names all
+  of that stop's houses. A house that `skip` has left alone may be joined again.
 - A house that's added beside one at a shared stop goes before or after that whole stop.
 - A skipped house that no other stretch has is in no table.
 - A list of houses or bins may have commas, keywords may be in any case, and indenting is optional.

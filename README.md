@@ -65,6 +65,7 @@ These are refused, since they could be misread:
 | A stretch's comment with no space before it | `Elm St# north side` | `Elm St # north side` |
 | A stretch's comment that begins with a digit | `Elm St # 13 is vacant` | `Elm St # No. 13 is vacant` |
 | A street whose first word is a fraction | `at 12 1/2 Elm St` | `at 12-1/2 Elm St` |
+| A house that already shares a stop, unless it's first in its `together` | `together 1 3`, then `together 5 3` | `together 1 3`, then `together 3 5` |
 
 Routes fill runs in the order they're written, and are never split. With B free bins, a run of P
 passes holds up to B^P stops.
@@ -82,6 +83,7 @@ Proved of the stops:
   houses that no exception moves are at different stops, in walking order.
 - An added house is before or after its neighbor, as asked, and houses that are put `together` share
   the first one's stop, unless a later exception moves one of them.
+- Any two houses that a `together` names end up at one stop, unless one of the two is skipped later.
 - Each exception, taken alone, leaves the other houses in order and sharing the stops that they did,
   and `add` gives each house a stop of its own, right beside its neighbor's.
 - Grouping into runs keeps every route whole and in order.
@@ -99,7 +101,7 @@ Proved of refusals:
 - A machine is refused only if it has under two free bins or no passes, or reserves a bin twice or
   one that it doesn't have.
 - An exception is refused only if it names a house that isn't there, adds one that is, lists one
-  twice, or joins two that already share a stop.
+  twice, or would move one that already shares a stop.
 - Apart from those, a plan that has been read is refused only if a route has no stops or too many
   for a run, or if an address is listed twice among the stops.
 - `check` writes no file, and neither does a plan that's refused.

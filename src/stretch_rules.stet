@@ -190,8 +190,15 @@ spec fn can_add(houses: [Text], stops: [Stop]) -> Bool {
 
 spec fn can_join(first: Text, others: [Text], stops: [Stop]) -> Bool {
   are_different(others) and every house in others {
-    has_house(stops, first) and has_house(stops, house) and not share_a_stop(stops, first, house)
+    has_house(stops, first)
+      and has_house(stops, house)
+      and house != first
+      and is_alone(stops, house)
   }
+}
+
+spec fn is_alone(stops: [Stop], house: Text) -> Bool {
+  every other: Text { other == house or not share_a_stop(stops, house, other) }
 }
 
 spec fn are_different(houses: [Text]) -> Bool {

@@ -217,8 +217,15 @@ fn Stretch.join(self, first: Text, others: [Text], line: Int, edit stops: List<S
     invariant can_join(first, others[..done], old stops) and stops.size >= old stops.size - done
     invariant are_joined(first, others[..done], old stops, stops)
 
-    if @find(house, line, stops) == @find(first, line, stops) {
+    at = @find(house, line, stops)
+    if at == @find(first, line, stops) {
       fail Problem { line, message: "{house} {@street} is already at the stop for {first}" }
+    }
+
+    if stops[at].houses.any(other => other != house) {
+      advice =
+        "Put it first to bring other houses to that stop, or merge the together lines into one"
+      fail Problem { line, message: "{house} {@street} already shares a stop. {advice}" }
     }
 
     @remove(house, line, edit stops)

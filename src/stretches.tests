@@ -32,8 +32,24 @@ test "an exception builds on those before it" {
   expect walked(:odd, 1, 5, [:together("1", ["3"]), :skip(["1"])]) == "3 5"
 }
 
-test "a later exception moves only the houses that it names, and never splits a stop to add one" {
-  expect walked(:odd, 1, 5, [:together("1", ["3"]), :together("5", ["1"])]) == "3 5+1"
+test "together can't move a house that shares a stop, even with the rest of that stop" {
+  (others, shared) = each(("3", "3"), ("1", "1"), ("7 3", "3"), ("1 3", "1"), ("3 1", "3"))
+  changes: List<Change> = [
+    :together("1", ["3"]),
+    :together("5", others.words().map(house => copy house)),
+  ]
+  outcome = walked(:odd, 1, 7, changes) catch e { e.message }
+  expect outcome.starts_with("{shared} Elm St already shares a stop.")
+}
+
+test "together may add to a shared stop, or move a house that skip has left alone" {
+  pair: Change = :together("1", ["3"])
+  expect walked(:odd, 1, 7, [pair, :together("3", ["5"])]) == "1+3+5 7"
+  expect walked(:odd, 1, 7, [pair, :together("3", ["5"]), :skip(["3"])]) == "1+5 7"
+  expect walked(:odd, 1, 7, [pair, :skip(["1"]), :together("7", ["3"])]) == "5 7+3"
+}
+
+test "a stop is never split to add a house" {
   expect walked(:odd, 1, 5, [:together("1", ["3"]), :add(["1A"], :after, "1")]) == "1+3 1A 5"
 }
 

@@ -132,8 +132,8 @@ fn Draft.apply(edit self, oddity: Oddity) {
     }
     :together(pick, other, more) => {
       first = houses[pick % houses.size]
-      elsewhere = @stops.filter(stop => not stop.has(first)).flat_map(stop => stop)
-      @join(first, pick_from(elsewhere, other, 1 + more))
+      alone = @stops.filter(stop => stop.size == 1 and not stop.has(first)).flat_map(stop => stop)
+      @join(first, pick_from(alone, other, 1 + more))
     }
   }
 }

@@ -149,3 +149,13 @@ test "together doesn't take a house away from one that it was put with" with sce
     + "or merge the together lines into one"
   with_tool(() => expect_refused(text, 5, message))
 }
+
+test "a number with a comma in it isn't taken for two houses or bins" with scenarios {
+  (text, line, number) = each(
+    ("bins 30\nroute North\nodd 1 to 1205 Elm St\nskip 1,203", 4, "1,203"),
+    ("bins 1100\nreserve 1,024\nroute North\nboth 1 to 1090 Elm St", 2, "1,024"),
+  )
+  message = "\"{number}\" has a comma between digits. "
+    + "Leave it out of one number, as in 1203, or put a space after it, as in 3, 5"
+  with_tool(() => expect_refused(text, line, message))
+}

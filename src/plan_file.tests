@@ -249,6 +249,28 @@ test "a route's name may have a #, and a comment on any other line may begin wit
   expect file.routes[0].name == name
 }
 
+test "in any list, a comma means a space, unless it could be inside a number and is refused" {
+  (keyword, ending) =
+    each(("reserve", ""), ("skip", ""), ("together", ""), ("add", " after 9"), ("add", " before 9"))
+  first = if keyword == "reserve" { "1" } else { each("1", "1/2", "1A", "1½") }
+  comma = each(",", ", ", " ,", ",\u{a0}", ",,")
+  start = "bins 999\nroute A\nat 9 Elm St\n{keyword} {each("", "7 ", "7, ")}{first}"
+  end = "{each("5", "024", "203, 8")}{ending}"
+  could_be_one_number = comma == "," and first is "1" | "1/2"
+  file = parse("{start}{comma}{end}") catch e {
+    expect e.line == 4 and could_be_one_number
+    return
+  }
+
+  expect file == parse("{start} {end}") and not could_be_one_number
+}
+
+test "a comma between digits is refused in a lone number, and allowed in a name or a comment" {
+  typed = each("bins 1,024", "passes 1,2", "odd 1 to 1,203 A", "at 1,203 A", "add 5 after 1,203")
+  expect refusal("route A\nat 1 Elm St\n{typed}").starts_with("3: ")
+  expect refusal("bins 2\nroute 1,2\nat 1 Road 1,5\nskip 1 # 1,000 letters") == "accepted"
+}
+
 test "a comment doesn't swallow the stretch that an editor shows on the next line" {
   expect refusal("bins 2\nroute A\nat 1 Elm St\n# the far end\rat 9 Elm St")
     == "4: this line has a control character"

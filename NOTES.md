@@ -17,8 +17,6 @@
 - **Should S Park St and Spark St be allowed in one plan?** Names that differ only in where the words
   break are refused, since they may be one street, as with Mc Donald St and McDonald St. If they're
   two, one has to be renamed, as to South Park St.
-- **Should a comma in a list need a space after it?** It doesn't, so `skip 1,003` skips 1 and 3, and
-  `reserve 1,024` reserves 1 and 24. Requiring the space would refuse those, but also `skip 3,5`.
 
 ## Rules that must always hold
 1. If I follow the reloading instructions, any deck comes out in exact delivery order, with each
@@ -51,7 +49,8 @@
   of that stop's houses. A house that `skip` has left alone may be joined again.
 - A house that's added beside one at a shared stop goes before or after that whole stop.
 - A skipped house that no other stretch has is in no table.
-- A list of houses or bins may have commas, keywords may be in any case, and indenting is optional.
+- A list of houses or bins may have commas, as in 7A,7B, but not with a digit directly on each side.
+- Keywords may be in any case, and indenting is optional.
 - A line that begins with # is a comment, even if a digit follows.
 - Around a stretch's first #, a digit of any script counts, and so does any kind of white space. A
   zero-width character isn't a space.

@@ -66,6 +66,7 @@ These are refused, since they could be misread:
 | A stretch's comment that begins with a digit | `Elm St # 13 is vacant` | `Elm St # No. 13 is vacant` |
 | A street whose first word is a fraction | `at 12 1/2 Elm St` | `at 12-1/2 Elm St` |
 | A house that already shares a stop, unless it's first in its `together` | `together 1 3`, then `together 5 3` | `together 1 3`, then `together 3 5` |
+| A comma between two digits, in a list of houses or bins | `skip 1,203` | `skip 1203`, or `skip 1, 203` |
 
 Routes fill runs in the order they're written, and are never split. With B free bins, a run of P
 passes holds up to B^P stops.

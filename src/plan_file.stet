@@ -206,7 +206,7 @@ fn Line.setting(self, earlier: Number?) -> Number {
 }
 
 fn Line.reserved_bins(self) -> List<Number> {
-  bins = list_items(@rest)
+  bins = @list_items(@rest)
   if bins.is_empty() { fail @expected("BIN...") }
   bins.map(word => Number { line: @number, value: @whole_number(word) })
 }
@@ -232,10 +232,25 @@ fn Line.together(self) -> Change {
   :together(houses[0], houses[1..])
 }
 
-// The items of a list have spaces or commas between them.
-fn list_items(words: [Text]) -> List<Text> { spelling.words(words.join(" ").replace(",", " ")) }
+// The items of a list have spaces or commas between them, but 1,203 could be one item or two.
+fn Line.list_items(self, words: [Text]) -> List<Text> {
+  if words.first_where(word => has_comma_between_digits(word)) is some(unclear) {
+    advice = "Leave it out of one number, as in 1203, or put a space after it, as in 3, 5"
+    fail @problem("\"{unclear}\" has a comma between digits. {advice}")
+  }
 
-fn Line.houses(self, words: [Text]) -> List<Text> { list_items(words).map(word => @house(word)) }
+  spelling.words(words.join(" ").replace(",", " "))
+}
+
+fn has_comma_between_digits(word: Str) -> Bool {
+  for at in 1..word.size - 1 {
+    if word[at] == ',' and word[at - 1].is_digit() and word[at + 1].is_digit() { return true }
+  }
+
+  false
+}
+
+fn Line.houses(self, words: [Text]) -> List<Text> { @list_items(words).map(word => @house(word)) }
 
 fn Line.house(self, word: Str) -> Text {
   spelling.house(word) else fail @problem("\"{word}\" isn't a house, such as 12, 12A or 7/2")

@@ -8,7 +8,7 @@ test "every kind of line is read" {
 
     route North #1
       odd 9 to 1 County Road 5
-        skip 3,5
+        skip 3, 5
         add 7a 7b before 7
         together 1 9
       at 02b Mill Lane #the old forge

@@ -159,3 +159,36 @@ test "a number with a comma in it isn't taken for two houses or bins" with scena
     + "Leave it out of one number, as in 1203, or put a space after it, as in 3, 5"
   with_tool(() => expect_refused(text, line, message))
 }
+
+test "comments, fractions, shared stops and lists are accepted when they're clear" with scenarios {
+  with_tool(() => {
+    write_file(
+      "a.plan",
+      """
+        bins 8
+        reserve 1, 8  # 2 bins, for 1,000 rejects
+        route #5
+          odd 1 to 11 Elm St  # No. 13 is vacant, as is #15
+            together 1 3
+            together 3 5
+            add 7A,7B after 7
+            skip 9, 11  # 2 empty lots
+          at 12-1/2 Elm St
+        route West  # 2 carriers
+          even 2 to 8 25 1/2 Road
+            together 2 4
+            skip 2
+            together 8 4
+          at 7/2 County Road 5
+        """,
+    )
+    stdout = """
+      Run 1: 8 stops, 2 passes
+        Route #5: 5 stops, 7 addresses
+        Route West: 3 stops, 4 addresses
+
+      """
+
+    expect run_command("check a.plan") == CommandResult { stdout }
+  })
+}

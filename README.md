@@ -57,6 +57,10 @@ the output can't be written.
 A comment begins with a space and `#`, except that `#5` is part of a route's name. A street's name is
 the rest of its line, up to a comment.
 
+**Check the spelling of streets.** There's no list of them, so a slip in a name that isn't refused
+makes a new street, with no warning. The real street's mail is then in no table, and an overlap with
+it is missed. Kings Row isn't King's Row, and Elm St isn't Elm Street.
+
 These are refused, since they could be misread:
 
 | What's refused | Such as | Write instead |

@@ -12,7 +12,7 @@ pub table Side | step: Int {
 }
 
 // No carrier walks this far, so a longer stretch has a mistyped number, which could fill the
-// memory. The spec gives no limit, and NOTES.md asks the owner about this one.
+// memory. The owner has agreed to this limit.
 pub const max_span = 1_000_000
 
 // A walk from one house number to another, which may be lower.

@@ -1,20 +1,23 @@
 # Notes
 
 ## Open questions
-- **Should other fractions be refused at the start of a street's name?** Only ½, or digits, a slash
-  and digits, are. So `at 12 ¼ Elm St` and `at 12 1/2A Elm St` each make a new street.
+None.
 
 ## Rules that must always hold
-1. If I follow the reloading instructions, any deck comes out in exact delivery order, with each
-   route's mail together and no letter lost.
+1. If I follow the reloading instructions, any mix of the town's mail comes out in exact delivery
+   order, run after run, with each route's mail together and no letter lost. Letters for one stop
+   stay in the order they were fed.
 2. Every address belongs to one stop. Stretches that overlap are refused.
-3. No letter is sent to a reserved bin, or to one that the machine doesn't have.
-4. No run takes more passes than its stops require, or more than I allow.
+3. No letter is sent to a reserved bin, or to one that the machine doesn't have, by a run or by a
+   separation.
+4. No run takes more passes than its stops require, or more than I allow. Separations don't count.
 5. Every route is in exactly one run, whole.
 6. I never get half a set of files, or a mix of two plans, and no file of mine is overwritten.
 7. No part of a comment ever ends up in a street's name.
 8. Houses that I put together share one stop in every plan that's accepted, unless I later skip one
    of them, and then the rest still do.
+9. With B free bins, no letter goes through more than D separations if B^D is at least the number
+   of runs.
 
 ## Other rules
 - Street and route names are the same whatever their case, spacing, periods and commas, and whichever
@@ -49,13 +52,20 @@
 - A machine needs two free bins. A route needs a stop, and a name of its own.
 - Only the first mistake in a plan is reported, but overlaps are listed together.
 - Routes are never reordered to save a run, since the planner's order is the order of dispatch.
-- Mail is separated by run before the first pass. addresses.csv gives the run of each address.
+- A separation gives its R runs, in order, to the B free bins, lowest first. If R is at most B, each
+  run gets a bin. Otherwise each bin in turn takes as few runs as it can, at least one, while leaving
+  no more than G for each later bin, where G is the largest power of B below R.
+- Separations are numbered in order of their first run, each before those that it feeds.
+- Spare bins go one at a time to the run with the most stops per bin so far, unrounded, and the
+  earliest on a tie. A run is passed over once it has `spread` bins, or a bin for each stop.
+- A run's bins are next to each other among the free ones. Its stops are dealt to them like cards, in
+  delivery order, starting with the lowest. Houses at one stop share a bin.
+- `spread` is read and refused as `passes` is, so `spread 0` is refused even in a plan with one run.
 - A run ends only when the next route wouldn't fit, and takes at least one pass.
 - The lowest free bins are used first. Bins are shared out by stops, and not by volume of mail.
 - In the last pass, each route in turn starts a new bin if the run still has room for that.
   Otherwise routes share a bin, so as not to take another pass. That bin is split by hand, and each
   part has its own tray and label.
-- Letters for one stop stay in the order they were fed.
-- A test deck with two or more stops is never already in order. The same plan and seed give the
-  same files, and the seed is 1 unless it's given.
+- A test deck with two or more stops, a run's or the town's, is never already in order. The same plan
+  and seed give the same files, and the seed is 1 unless it's given.
 - The folder that holds the output folder has to exist.

@@ -72,6 +72,9 @@ These are refused, since they could be misread:
 | A house that already shares a stop, unless it's first in its `together` | `together 1 3`, then `together 5 3` | `together 1 3`, then `together 3 5` |
 | A comma between two digits, in a list of houses or bins | `skip 1,203` | `skip 1203`, or `skip 1, 203` |
 
+A fraction here is only ½, or digits, a slash and digits. So `at 12 ¼ Elm St` and `at 12 1/2A Elm St`
+aren't refused, and each makes a new street. Write `12-1/4` and `12-1/2A`.
+
 Routes fill runs in the order they're written, and are never split. With B free bins, a run of P
 passes holds up to B^P stops.
 

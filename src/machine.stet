@@ -4,11 +4,17 @@ pub type Machine {
   pub readonly bin_count: Int,  // Bins are numbered from 1.
   pub readonly reserved: List<Int>,
   pub readonly max_passes: Int,
+  pub readonly max_spread: Int,  // The most bins that a separation may give to one run.
 }
   claim is_rising(@reserved) and every bin in @reserved { 1 <= bin <= @bin_count }
-  claim @bin_count - @reserved.size >= 2 and @max_passes >= 1
+  claim @bin_count - @reserved.size >= 2 and @max_passes >= 1 and @max_spread >= 1
 
-pub type MachineError = no_such_bin(Int) | reserved_twice(Int) | too_few_bins | no_passes
+pub type MachineError =
+  | no_such_bin(Int)
+  | reserved_twice(Int)
+  | too_few_bins
+  | no_passes
+  | no_spread
 
 pub spec fn is_rising(numbers: [Int]) -> Bool {
   every j in 0..numbers.size {
@@ -26,16 +32,23 @@ pub spec fn Machine.capacity(self, passes: Int) -> Int {
   (@bin_count - @reserved.size).power(passes)
 }
 
-pub fn Machine.new(bin_count: Int, reserved: [Int], max_passes: Int) -> Machine {
+pub fn Machine.new(
+  bin_count: Int,
+  reserved: [Int],
+  max_passes: Int,
+  max_spread: Int = 1,
+) -> Machine {
   claim if succeeds {
     result.bin_count == bin_count
       and result.max_passes == max_passes
+      and result.max_spread == max_spread
       and is_permutation(result.reserved, reserved)
   }
 
   claim succeeds
     == (bin_count - reserved.size >= 2
       and max_passes >= 1
+      and max_spread >= 1
       and every bin in reserved { 1 <= bin <= bin_count and reserved.count_of(bin) == 1 })
 
   sorted = reserved.sorted()
@@ -47,7 +60,8 @@ pub fn Machine.new(bin_count: Int, reserved: [Int], max_passes: Int) -> Machine 
   // A single bin leaves the mail as it was, however many passes there are.
   if bin_count < sorted.size + 2 { fail MachineError.too_few_bins }
   if max_passes < 1 { fail MachineError.no_passes }
-  Machine { bin_count, reserved: sorted, max_passes }
+  if max_spread < 1 { fail MachineError.no_spread }
+  Machine { bin_count, reserved: sorted, max_passes, max_spread }
 }
 
 pub fn Machine.free_count(self) -> Int { @bin_count - @reserved.size }

@@ -18,6 +18,7 @@ test "a machine that can't sort is refused" {
   expect Machine(5, [2, 3, 2], 2) fails :reserved_twice(2)
   expect Machine(3, [1, 3], 2) fails :too_few_bins
   expect Machine(5, [], 0) fails :no_passes
+  expect Machine(5, [], 1, max_spread: 0) fails :no_spread
 }
 
 test "the largest numbers don't overflow" {

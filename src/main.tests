@@ -160,6 +160,12 @@ test "a number with a comma in it isn't taken for two houses or bins" with scena
   with_tool(() => expect_refused(text, line, message))
 }
 
+test "a spread of no bins is refused" with scenarios {
+  routes = "route A\nboth 1 to 3 Ash St\n{each("route B\nboth 1 to 3 Bay St", "")}"
+  message = "a run takes at least 1 bin"
+  with_tool(() => expect_refused("bins 4\npasses 1\nspread 0\n{routes}", 3, message))
+}
+
 test "comments, fractions, shared stops and lists are accepted when they're clear" with scenarios {
   with_tool(() => {
     write_file(

@@ -9,6 +9,7 @@ import ./stretches {
 }
 
 const default_passes = 3
+const default_spread = 1
 
 pub data PlanFile { machine: Machine, routes: List<Description> }
 
@@ -21,6 +22,7 @@ data Street { line: Int, name: StreetName }
 type Reader {
   bins: Number? = none,
   passes: Number? = none,
+  spread: Number? = none,
   reserved: List<Number> = [],
   routes: List<Description> = [],
   route_lines: Map<Text, Int> = Map(),  // By the key of each route's name.
@@ -67,6 +69,7 @@ fn Reader.read_line(edit self, line: Line) {
   match line.keyword {
     "bins" => @bins = line.setting(@bins)
     "passes" => @passes = line.setting(@passes)
+    "spread" => @spread = line.setting(@spread)
     "reserve" => @reserved.append(line.reserved_bins())
     "route" => @start_route(line)
     "odd" => @add_walk(line, :odd)
@@ -77,7 +80,7 @@ fn Reader.read_line(edit self, line: Line) {
     "add" => @add_exception(line, line.add())
     "together" => @add_exception(line, line.together())
     else => {
-      keywords = "bins, reserve, passes, route, odd, even, both, at, skip, add or together"
+      keywords = "bins, reserve, passes, spread, route, odd, even, both, at, skip, add or together"
       fail line.problem("a line begins with {keywords}, and not with \"{line.keyword}\"")
     }
   }
@@ -181,12 +184,14 @@ fn Reader.machine(self) -> Machine {
   bins = @bins
     else fail Problem { line: none, message: "the plan needs a line such as \"bins 40\"" }
   reserved = @reserved.map(bin => bin.value)
-  Machine(bins.value, reserved, @passes?.value else default_passes) catch e {
+  passes = @passes?.value else default_passes
+  Machine(bins.value, reserved, passes, @spread?.value else default_spread) catch e {
     fail match e {
       :no_such_bin(bin) => @reserve_problem(bin, "isn't among bins 1 to {bins.value}")
       :reserved_twice(bin) => @reserve_problem(bin, "is already reserved")
       :too_few_bins => Problem { line: bins.line, message: "sorting takes at least 2 free bins" }
       :no_passes => Problem { line: @passes?.line, message: "sorting takes at least 1 pass" }
+      :no_spread => Problem { line: @spread?.line, message: "a run takes at least 1 bin" }
     }
   }
 }

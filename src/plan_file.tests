@@ -131,6 +131,20 @@ test "a mistake in the machine is refused" {
   expect refusal("bins 2\npasses 0") == "2: sorting takes at least 1 pass"
 }
 
+test "spread may be anywhere in the plan, and is 1 unless it's given" {
+  expect parse("bins 2\nroute A").machine.max_spread == 1
+  expect parse("SPREAD 04 # 2 more\nbins 2\nroute A").machine.max_spread == 4
+  expect parse("bins 2\nroute A\nspread {Int.max_value()}").machine.max_spread == Int.max_value()
+}
+
+test "spread is refused as passes is" {
+  rest = each("", " 2 3", " -1", " two", " 1,2", " 1.5", " 9223372036854775808", " 2\npasses 2")
+  typed = "bins 4\npasses{rest}\nroute A"
+  expect refusal(typed) != "accepted"
+  expect refusal(typed.replace("passes", "spread")) == refusal(typed).replace("passes", "spread")
+  expect refusal("bins 2\nspread 0") == "2: a run takes at least 1 bin"
+}
+
 test "a mistake in a route is refused" {
   expect refusal("walk 1").starts_with("1: a line begins with bins, reserve,")
   expect refusal("route") == `1: expected "route NAME"`

@@ -6,6 +6,9 @@ import server/scenarios {
 const example: Str = embed "../examples/millbrook.plan"
 
 const example_summary = """
+  Separation 1: runs 1 to 2
+    Bin 2: run 1, 24 stops
+    Bin 3: run 2, 26 stops
   Run 1: 24 stops, 2 passes
     Route North: 15 stops, 17 addresses
     Route Mill: 9 stops, 9 addresses
@@ -197,4 +200,149 @@ test "comments, fractions, shared stops and lists are accepted when they're clea
 
     expect run_command("check a.plan") == CommandResult { stdout }
   })
+}
+
+fn expect_summary(text: Str, stdout: Str) {
+  write_file("a.plan", text)
+  expect run_command("check a.plan") == CommandResult { stdout }
+  expect run_command("write a.plan out") == CommandResult { stdout }
+}
+
+test "a separation gives each run a free bin, if there are enough" with scenarios {
+  text = """
+    bins 40
+    passes 2
+    reserve 1 3
+    route A
+      both 1 to 700 Ash St
+    route B
+      both 1 to 600 Bay St
+    route C
+      both 1 to 1200 Elm St
+    """
+
+  summary = """
+    Separation 1: runs 1 to 2
+      Bin 2: run 1, 1,300 stops
+      Bin 4: run 2, 1,200 stops
+    Run 1: 1,300 stops, 2 passes
+      Route A: 700 stops, 700 addresses
+      Route B: 600 stops, 600 addresses
+    Run 2: 1,200 stops, 2 passes
+      Route C: 1,200 stops, 1,200 addresses
+
+    """
+
+  with_tool(() => expect_summary(text, summary))
+}
+
+test "a bin with several runs feeds a separation of its own" with scenarios {
+  text = """
+    bins 4
+    passes 1
+    reserve 2
+    route A
+      both 1 to 3 Ash St
+    route B
+      both 1 to 2 Bay St
+    route C
+      both 1 to 1 Elm St
+    route D
+      both 1 to 3 Fir St
+    route E
+      both 1 to 3 Ivy St
+    route F
+      both 1 to 2 Oak St
+    route G
+      both 1 to 2 Yew St
+    """
+
+  summary = """
+    Separation 1: runs 1 to 6
+      Bin 1: run 1, 3 stops
+      Bin 3: runs 2 to 3, 6 stops
+      Bin 4: runs 4 to 6, 7 stops
+    Separation 2: runs 2 to 3
+      Bin 1: run 2, 3 stops
+      Bin 3: run 3, 3 stops
+    Separation 3: runs 4 to 6
+      Bin 1: run 4, 3 stops
+      Bin 3: run 5, 2 stops
+      Bin 4: run 6, 2 stops
+    Run 1: 3 stops, 1 pass
+      Route A: 3 stops, 3 addresses
+    Run 2: 3 stops, 1 pass
+      Route B: 2 stops, 2 addresses
+      Route C: 1 stop, 1 address
+    Run 3: 3 stops, 1 pass
+      Route D: 3 stops, 3 addresses
+    Run 4: 3 stops, 1 pass
+      Route E: 3 stops, 3 addresses
+    Run 5: 2 stops, 1 pass
+      Route F: 2 stops, 2 addresses
+    Run 6: 2 stops, 1 pass
+      Route G: 2 stops, 2 addresses
+
+    """
+
+  with_tool(() => expect_summary(text, summary))
+}
+
+test "separations are numbered by their first runs, each before those it feeds" with scenarios {
+  text = """
+    bins 2
+    passes 1
+    route A
+      both 1 to 2 Ash St
+    route B
+      both 1 to 1 Bay St
+    route C
+      both 1 to 2 Elm St
+    route D
+      both 1 to 2 Fir St
+    route E
+      both 1 to 2 Ivy St
+    route F
+      both 1 to 1 Oak St
+    route G
+      both 1 to 2 Yew St
+    """
+
+  summary = """
+    Separation 1: runs 1 to 7
+      Bin 1: runs 1 to 3, 5 stops
+      Bin 2: runs 4 to 7, 7 stops
+    Separation 2: runs 1 to 3
+      Bin 1: run 1, 2 stops
+      Bin 2: runs 2 to 3, 3 stops
+    Separation 3: runs 2 to 3
+      Bin 1: run 2, 1 stop
+      Bin 2: run 3, 2 stops
+    Separation 4: runs 4 to 7
+      Bin 1: runs 4 to 5, 4 stops
+      Bin 2: runs 6 to 7, 3 stops
+    Separation 5: runs 4 to 5
+      Bin 1: run 4, 2 stops
+      Bin 2: run 5, 2 stops
+    Separation 6: runs 6 to 7
+      Bin 1: run 6, 1 stop
+      Bin 2: run 7, 2 stops
+    Run 1: 2 stops, 1 pass
+      Route A: 2 stops, 2 addresses
+    Run 2: 1 stop, 1 pass
+      Route B: 1 stop, 1 address
+    Run 3: 2 stops, 1 pass
+      Route C: 2 stops, 2 addresses
+    Run 4: 2 stops, 1 pass
+      Route D: 2 stops, 2 addresses
+    Run 5: 2 stops, 1 pass
+      Route E: 2 stops, 2 addresses
+    Run 6: 1 stop, 1 pass
+      Route F: 1 stop, 1 address
+    Run 7: 2 stops, 1 pass
+      Route G: 2 stops, 2 addresses
+
+    """
+
+  with_tool(() => expect_summary(text, summary))
 }

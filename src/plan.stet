@@ -4,8 +4,13 @@ import ./plan_file { PlanFile }
 import ./problem { Problem }
 import ./routes { Description, Route }
 import ./runs { Run }
+import ./separations { Scheme }
 
-pub type Plan { pub readonly machine: Machine, pub readonly runs: List<Run> }
+pub type Plan {
+  pub readonly machine: Machine,
+  pub readonly runs: List<Run>,
+  pub readonly scheme: Scheme,
+}
   claim every run in @runs { run.is_sound(@machine) }
   claim routes.each_address_has_one_stop(@runs.flat_map(run => run.routes))
 
@@ -56,7 +61,9 @@ fn Plan.of(file: PlanFile) -> Plan {
   expanded = file.routes.map(description => description.expand())
   overlaps = routes.find_overlaps(expanded)
   if not overlaps.is_empty() { fail Refusal { problems: overlaps } }
-  Plan { machine: file.machine, runs: runs.make_runs(file.machine, expanded) }
+  all_runs = runs.make_runs(file.machine, expanded)
+  scheme = Scheme(file.machine, all_runs.map(run => run.stop_count()))
+  Plan { machine: file.machine, runs: all_runs, scheme }
 }
 
 // This comes before expanding, so that a mistyped number is reported on its own line.
@@ -78,6 +85,14 @@ fn refuse_huge_stretches(machine: Machine, description: Description) {
 
 pub fn Plan.summary(self) -> Text {
   var text = ""
+  for index, separation in @scheme.separations {
+    text.add("Separation {index + 1}: {separation.runs.name()}\n")
+    for outlet in separation.outlets() {
+      stops = outlet.stop_count.with_noun("stop", "stops")
+      text.add("  Bin {outlet.bin}: {outlet.runs.name()}, {stops}\n")
+    }
+  }
+
   for index, run in @runs {
     passes = run.passes.size.with_noun("pass", "passes")
     text.add("Run {index + 1}: {run.stop_count().with_noun("stop", "stops")}, {passes}\n")

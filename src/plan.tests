@@ -91,6 +91,12 @@ test "the summary counts each run's stops, and each route's stops and addresses"
     """)
 
   expect plan.summary() == """
+    Separation 1: runs 1 to 3
+      Bin 1: run 1, 2 stops
+      Bin 2: runs 2 to 3, 3 stops
+    Separation 2: runs 2 to 3
+      Bin 1: run 2, 2 stops
+      Bin 2: run 3, 1 stop
     Run 1: 2 stops, 1 pass
       Route A: 2 stops, 3 addresses
     Run 2: 2 stops, 1 pass

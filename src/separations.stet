@@ -1,0 +1,91 @@
+// Plans the separations, which divide a town's mixed mail among its runs. Runs and separations are
+// known here by their indexes.
+import ./machine { Machine }
+
+// The runs from `start` up to, but not including, `end`.
+pub data Span { start: Int, end: Int }
+
+// The bins that a separation gives to one run, or the bin that it gives to several.
+pub data Share { runs: Span, stop_count: Int, bins: List<Int> }
+
+// The bins of a separation that some mail is taken from.
+pub data Source { separation: Int, bins: List<Int> }
+
+// The first separation has no source, since it's fed all of the mail.
+pub data Separation { runs: Span, source: Source?, shares: List<Share> }
+
+// Both lists are empty for a town with one run.
+pub data Scheme { separations: List<Separation> = [], run_sources: List<Source> = [] }
+
+// One bin of a separation, and what goes into it.
+pub data Outlet { bin: Int, runs: Span, stop_count: Int }
+
+pub fn Span.count(self) -> Int { @end - @start }
+
+pub fn Span.name(self) -> Text {
+  if @count() == 1 { "run {@end}" } else { "runs {@start + 1} to {@end}" }
+}
+
+// Returns the bins that it uses, lowest first.
+pub fn Separation.outlets(self) -> List<Outlet> {
+  @shares.flat_map(share => share.bins.map(bin => Outlet {
+    bin,
+    runs: share.runs,
+    stop_count: share.stop_count,
+  }))
+}
+
+// Returns the separations for runs that have these numbers of stops.
+pub fn Scheme.new(machine: Machine, run_sizes: [Int]) -> Scheme {
+  var scheme = Scheme {}
+  if run_sizes.size >= 2 {
+    scheme.separate(machine, run_sizes, Span { start: 0, end: run_sizes.size }, none)
+  }
+
+  scheme
+}
+
+// Adds a separation for these runs, and then those that it feeds.
+fn Scheme.separate(edit self, machine: Machine, run_sizes: [Int], runs: Span, source: Source?) {
+  index = @separations.size
+  shares = share_out(machine, run_sizes, runs)
+  @separations.push(Separation { runs, source, shares })
+  for share in shares {
+    from = Source { separation: index, bins: share.bins }
+    if share.runs.count() == 1 {
+      @run_sources.push(from)
+    } else {
+      @separate(machine, run_sizes, share.runs, from)
+    }
+  }
+}
+
+fn share_out(machine: Machine, run_sizes: [Int], runs: Span) -> List<Share> {
+  groups = divide(runs, machine.free_count())
+  bins = machine.free_bins(groups.size)
+  List.filled_by(groups.size, at => Share {
+    runs: groups[at],
+    stop_count: run_sizes[groups[at].start..groups[at].end].sum(),
+    bins: [bins[at]],
+  })
+}
+
+// Each bin in turn takes as few runs as it can, without leaving too many for the later bins.
+fn divide(runs: Span, bin_count: Int) -> List<Span> {
+  most = largest_power_below(runs.count(), bin_count)
+  var groups = List<Span>(), start = runs.start
+  while start < runs.end {
+    later_bins = bin_count - groups.size - 1
+    end = max(start + 1, runs.end - later_bins * most)
+    groups.push(Span { start, end })
+    start = end
+  }
+
+  groups
+}
+
+fn largest_power_below(limit: Int, base: Int) -> Int {
+  var power = 1
+  while power * base < limit { power *= base }
+  power
+}

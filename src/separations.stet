@@ -5,7 +5,8 @@ import ./machine { Machine }
 // The runs from `start` up to, but not including, `end`.
 pub data Span { start: Int, end: Int }
 
-// The bins that a separation gives to one run, or the bin that it gives to several.
+// The bins that a separation gives to one run, or the bin that it gives to several. A run's stops
+// are dealt to its bins like cards.
 pub data Share { runs: Span, stop_count: Int, bins: List<Int> }
 
 // The bins of a separation that some mail is taken from.
@@ -28,10 +29,10 @@ pub fn Span.name(self) -> Text {
 
 // Returns the bins that it uses, lowest first.
 pub fn Separation.outlets(self) -> List<Outlet> {
-  @shares.flat_map(share => share.bins.map(bin => Outlet {
-    bin,
+  @shares.flat_map(share => List.filled_by(share.bins.size, at => Outlet {
+    bin: share.bins[at],
     runs: share.runs,
-    stop_count: share.stop_count,
+    stop_count: (share.stop_count - at).ceil_div(share.bins.size),
   }))
 }
 
@@ -62,12 +63,23 @@ fn Scheme.separate(edit self, machine: Machine, run_sizes: [Int], runs: Span, so
 
 fn share_out(machine: Machine, run_sizes: [Int], runs: Span) -> List<Share> {
   groups = divide(runs, machine.free_count())
-  bins = machine.free_bins(groups.size)
-  List.filled_by(groups.size, at => Share {
-    runs: groups[at],
-    stop_count: run_sizes[groups[at].start..groups[at].end].sum(),
-    bins: [bins[at]],
-  })
+  stop_counts = groups.map(group => run_sizes[group.start..group.end].sum())
+
+  // There are bins to spare only if each group is a single run.
+  bin_counts = spread(stop_counts, machine.free_count(), machine.max_spread)
+  bins = machine.free_bins(bin_counts.sum())
+  var shares = List<Share>(), used = 0
+  for at, count in bin_counts {
+    shares.push(Share {
+      runs: groups[at],
+      stop_count: stop_counts[at],
+      bins: bins[used..used + count],
+    })
+
+    used += count
+  }
+
+  shares
 }
 
 // Each bin in turn takes as few runs as it can, without leaving too many for the later bins.
@@ -88,4 +100,25 @@ fn largest_power_below(limit: Int, base: Int) -> Int {
   var power = 1
   while power * base < limit { power *= base }
   power
+}
+
+// Returns a number of bins for each run. Each spare bin goes to the run with the most stops per bin
+// so far, or the earliest of those.
+fn spread(stop_counts: [Int], bin_count: Int, max_spread: Int) -> List<Int> {
+  var counts = List.filled(stop_counts.size, 1)
+  for _ in stop_counts.size..bin_count {
+    var fullest: Int? = none
+    for run, stops in stop_counts {
+      if counts[run] >= min(max_spread, stops) { continue }
+      if fullest is some(other) and stops * counts[other] <= stop_counts[other] * counts[run] {
+        continue
+      }
+
+      fullest = run
+    }
+
+    counts[fullest else break] += 1
+  }
+
+  counts
 }

@@ -43,3 +43,48 @@ test "each separation divides its runs by the rule, and they're numbered by thei
 
   expect all.map(separation => separation.runs) == fed.sorted_by(runs => (runs.start, -runs.end))
 }
+
+// 7 stops in 2 bins are more than 3 in 1, though both round down to 3.
+expect spread([3, 7], bin_count: 4, max_spread: 9) == [1, 3]
+expect spread([3, 6], bin_count: 4, max_spread: 9) == [2, 2]
+expect spread([2, 3], bin_count: Int.max_value(), max_spread: Int.max_value()) == [2, 3]
+
+type ManyBins = Int where 2 <= it <= 30
+type RunSize = Int where 1 <= it <= 12
+type Spread = Int where 1 <= it <= 6
+
+// The rule for spreading, another way: a run bids for each further bin with its stops per bin
+// before that one, and the highest bids win. Any count of bins here divides 60, so the bids are
+// exact.
+fn modeled_spread(sizes: [Int], bin_count: Int, max_spread: Int) -> List<Int> {
+  var bids = List<(Int, Int)>()
+  for run, size in sizes {
+    for held in 1..min(max_spread, size) { bids.push((-60 * size / held, run)) }
+  }
+
+  winners = bids.sorted().first_items(bin_count - sizes.size).map(bid => bid.1)
+  List.filled_by(sizes.size, run => 1 + winners.count(winner => winner == run))
+}
+
+test "spare bins are handed out by the rule, and the runs take the lowest free bins in order" (
+  free_count: ManyBins,
+  max_spread: Spread,
+  first: [RunSize; 2],
+  others: List<RunSize>,
+) {
+  sizes = (first[..] + others).map(size => Int(size))
+  machine = Machine(free_count + 2, [1, 3], 1, max_spread)
+  free_bins = List.filled_by(free_count + 2, at => at + 1).filter(bin => bin != 1 and bin != 3)
+  for separation in Scheme(machine, sizes).separations {
+    own_sizes = sizes[separation.runs.start..separation.runs.end]
+    expected = if own_sizes.size > free_count {
+      List.filled(free_count, 1)
+    } else {
+      modeled_spread(own_sizes, free_count, max_spread)
+    }
+
+    expect separation.shares.map(share => Int(share.bins.size)) == expected
+    expect separation.outlets().map(outlet => outlet.bin) == free_bins[..expected.sum()]
+    expect separation.outlets().sum(outlet => outlet.stop_count) == own_sizes.sum()
+  }
+}

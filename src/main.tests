@@ -59,12 +59,15 @@ test "a wrong option or a plan that can't be read exits with 2" with scenarios {
   })
 }
 
-test "write saves a table for each pass of each run" with scenarios {
+test "write saves a table for each separation, and each pass of each run" with scenarios {
   with_tool(() => {
     expect run_command("write town out") == CommandResult { stdout: example_summary }
     for name in ["addresses", "run-1-pass-1", "run-1-pass-2", "run-2-pass-1", "run-2-pass-2"] {
       expect read_file("out/{name}.csv") is not none
     }
+
+    expect read_file("out/separation-1.csv") is not none
+    expect read_file("out/separation-2.csv") is none
   })
 }
 

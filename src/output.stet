@@ -29,8 +29,14 @@ pub fn files(plan: Plan, seed: Int) -> List<File> {
     File { name: file_names.labels, text: labels.page(plan.runs).text() },
   ]
 
+  town = plan.runs.map(run => run.deliveries())
+  for index, separation in plan.scheme.separations {
+    name = file_names.separation_table(index + 1)
+    files.push(File { name, text: tables.separation_bins(town, separation) })
+  }
+
   for run_index, run in plan.runs {
-    deliveries = run.deliveries()
+    deliveries = town[run_index]
     for pass_index, pass in run.passes {
       name = file_names.bin_table(run_index + 1, pass_index + 1)
       files.push(File { name, text: tables.bins(deliveries, pass) })

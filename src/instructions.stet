@@ -3,6 +3,7 @@ import unicode
 import ./file_names
 import ./plan { Plan }
 import ./runs { Run }
+import ./separations { Scheme, Source }
 import ./trays
 
 pub fn text(plan: Plan) -> Text {
@@ -23,22 +24,46 @@ pub fn text(plan: Plan) -> Text {
   }
 
   if plan.runs.size > 1 {
-    out.add("\nFirst separate the mail into its {plan.runs.size} runs. ")
-    out.add("{file_names.addresses} has each address's run.\n")
+    out.add("\nFirst separate the mail into its {plan.runs.size} runs, by machine.\n")
   }
 
-  for index, run in plan.runs { out.add(run_section(index + 1, run)) }
+  for index in 0..plan.scheme.separations.size { out.add(separation_section(plan.scheme, index)) }
+  for index, run in plan.runs {
+    out.add(run_section(index + 1, run, plan.scheme.run_sources.get(index)))
+  }
+
   out
 }
 
-fn run_section(number: Int, run: Run) -> Text {
+fn separation_section(scheme: Scheme, index: Int) -> Text {
+  separation = scheme.separations[index]
+  feed =
+    separation.source.map(source => trays_from(source)) else "all of the town's mail, in any order"
+  var out = "\n\nSEPARATION {index + 1}: {separation.runs.name()}\n"
+  out.add("  Load the table {file_names.separation_table(index + 1)}\n")
+  out.add("  Feed {feed}.\n")
+  out.add("  Empty each of these bins into trays of its own:\n")
+  for outlet in separation.outlets() {
+    destination = scheme.destination(outlet.runs)
+    out.add("    Bin {outlet.bin} ({outlet.runs.name()}) goes to {destination}.\n")
+  }
+
+  out
+}
+
+fn trays_from(source: Source) -> Text {
+  noun = if source.bins.size == 1 { "bin" } else { "bins" }
+  "the trays from separation {source.separation + 1}, {noun} {bin_list(source.bins)}"
+}
+
+fn run_section(number: Int, run: Run, source: Source?) -> Text {
   size =
     "{run.stop_count().with_noun("stop", "stops")}, {run.passes.size.with_noun("pass", "passes")}"
   var out = "\n\nRUN {number}: {size}\n"
   out.add("To test it, feed {file_names.deck(number)}. Its places should come out as 1, 2, 3...\n")
   for index, pass in run.passes {
     feed = if index == 0 {
-      "this run's mail, in any order"
+      source.map(from => trays_from(from)) else "this run's mail, in any order"
     } else {
       "the trays from pass {index}, in the order in which you emptied them"
     }

@@ -6,6 +6,7 @@ import ./towns { Block, Town }
 type FewBins = Int where 2 <= it <= 5
 type LowBin = Int where 1 <= it <= 4
 type SparePasses = Int where 0 <= it <= 4
+type Spread = Int where 1 <= it <= 4
 
 fn number(text: Str) -> Int { text.to_int() else panic("not a number: {text}") }
 
@@ -28,8 +29,8 @@ fn column(text: Str, name: Str) -> Map<Text, Int> {
 // What came out of one bin.
 data Stack { bin: Int, letters: List<Text> }
 
-// Follows one run's part of the instructions, and returns the stacks that each pass leaves, in the
-// order in which they're emptied.
+// Follows one run's part of the instructions with the mail for its first pass, and returns the
+// stacks that each pass leaves, in the order in which they're emptied.
 fn operate(written: [File], section: Str, mail: [Text], free_bins: [Int]) -> List<List<Stack>> {
   var bin_of = Map<Text, Int>(), bins = Map<Int, List<Text>>(), passes = List<List<Stack>>()
   for line in section.lines() {
@@ -38,7 +39,7 @@ fn operate(written: [File], section: Str, mail: [Text], free_bins: [Int]) -> Lis
       expect bin_of.all((_, bin) => free_bins.has(bin))
     } else if line.strip_prefix("  Feed ") is some(feed) {
       var letters = copy mail
-      if feed != "this run's mail, in any order." {
+      if not passes.is_empty() {
         expect feed == "the trays from pass {passes.size}, in the order in which you emptied them."
         letters = last_out(passes)
       }
@@ -85,6 +86,7 @@ data Setup {
   free_count: FewBins,
   reserved: Set<LowBin>,
   spare_passes: SparePasses,
+  spread: Spread,
   seed: Int,
 }
 
@@ -95,7 +97,8 @@ fn Office.new(setup: Setup) -> Office {
     .filled_by(bin_count, at => at + 1)
     .filter(bin => not setup.reserved.any(other => other == bin))
   max_passes = town.least_passes(free_bins.size) + setup.spare_passes
-  var machine = "bins {bin_count}\npasses {max_passes}\n", stop_of = Map<Text, Int>()
+  var machine = "bins {bin_count}\npasses {max_passes}\nspread {setup.spread}\n"
+  var stop_of = Map<Text, Int>()
   for bin in setup.reserved { machine.add("reserve {bin}\n") }
   for at, stop in town.stops {
     for address in stop.addresses { stop_of[address] = at }
@@ -115,11 +118,93 @@ fn Office.addresses_of(self, run: Int) -> List<Text> {
   @town.addresses().filter(address => @run_of[address] == run)
 }
 
+// What a separation left in one bin, and what the instructions say of it.
+data Pile { separation: Int, bin: Int, runs: Text, destination: Text, letters: List<Text> }
+
+// Returns what follows these words, on the first line that begins with them.
+fn after(section: Str, words: Str) -> Text {
+  section.lines().filter_map(line => line.strip_prefix(words)).first() else panic("no {words}")
+}
+
+// Follows the separations' part of the instructions.
+fn Office.separate(self, mail: [Text]) -> List<Pile> {
+  opening = contents(@written, "instructions.txt").cut_text("\nRUN ").0
+  var piles = List<Pile>()
+  for separation, section in opening.split_text("\nSEPARATION ").list() {
+    if separation == 0 { continue }
+    expect section.starts_with("{separation}: ")
+    bin_of = column(contents(@written, after(section, "  Load the table ")), "bin")
+    expect bin_of.all((_, bin) => @free_bins.has(bin))
+
+    feed = after(section, "  Feed ")
+    expect (feed == "all of the town's mail, in any order.") == (separation == 1)
+    letters = if separation == 1 {
+      copy mail
+    } else {
+      fetch(piles, feed, "separation {separation}")
+    }
+
+    var bins = Map<Int, List<Text>>()
+    for letter in letters { bins.get_or_insert(bin_of[letter], []).push(letter) }
+
+    for line in section.lines().filter_map(line => line.strip_prefix("    Bin ")) {
+      (digits, some(rest)) = line.cut_text(" (") else panic("no runs in {line}")
+      (runs, some(destination)) = rest.cut_text(") goes to ") else panic("no pass in {line}")
+      bin = number(digits)
+      piles.push(Pile {
+        separation,
+        bin,
+        runs,
+        destination: destination.trim_suffix("."),
+        letters: bins.swap_remove(bin) else [],
+      })
+    }
+
+    expect bins.is_empty()
+  }
+
+  piles
+}
+
+// Returns the letters that a pass is told to take, which have to be those that were kept for it.
+fn fetch(piles: [Pile], feed: Str, pass: Str) -> List<Text> {
+  named = feed.strip_prefix("the trays from separation ") else panic("no separation in {feed}")
+  (separation, some(list)) = named.trim_suffix(".").cut_text(", bin") else panic("no bin in {feed}")
+  kept = piles.filter(pile => pile.destination == pass)
+  expect kept.all(pile => pile.separation == number(separation))
+  expect kept.map(pile => pile.bin) == bins_in(list.trim_prefix("s").trim())
+  kept.flat_map(pile => pile.letters)
+}
+
+// Follows all of the instructions, and returns the mail as it leaves, run after run.
+fn Office.sort(self, mail: [Text]) -> List<Text> {
+  piles = @separate(mail)
+  var sorted = List<Text>()
+  for index, section in @sections() {
+    feed = after(section, "  Feed ")
+    expect (feed == "this run's mail, in any order.") == piles.is_empty()
+    fed = if piles.is_empty() { copy mail } else { fetch(piles, feed, "run {index + 1}, pass 1") }
+    sorted.append(last_out(operate(@written, section, fed, @free_bins)))
+  }
+
+  sorted
+}
+
+// Some addresses get no mail, and some get several letters.
+fn Office.expect_sorted(self, picks: [u16]) {
+  addresses = @town.addresses()
+  mail = picks.map(pick => addresses[Int(pick) % addresses.size])
+  expect @sort(mail) == mail.sorted_by(letter => @stop_of[letter])
+}
+
 test "following the written instructions sorts any mail, in the fewest passes" (
   setup: Setup,
   picks: List<u16>,
 ) {
-  Office { town, free_bins, max_passes, written, stop_of, run_of } = Office(setup)
+  office = Office(setup)
+  office.expect_sorted(picks)
+
+  Office { town, free_bins, max_passes, written, stop_of, run_of } = office
   addresses = town.addresses()
   route_of = column(contents(written, "addresses.csv"), "route")
   number_of = column(contents(written, "addresses.csv"), "stop")
@@ -130,14 +215,8 @@ test "following the written instructions sorts any mail, in the fewest passes" (
     }
   }
 
-  // Some addresses get no mail, and some get several letters.
-  mail = picks.map(pick => addresses[Int(pick) % addresses.size])
-  var delivered = List<Text>()
   for run, section in contents(written, "instructions.txt").split_text("\nRUN ").list() {
     if run == 0 { continue }
-    run_mail = mail.filter(letter => run_of[letter] == run)
-    delivered.append(last_out(operate(written, section, run_mail, free_bins)))
-
     deck = contents(written, "run-{run}-deck.csv")
     expect column(deck, "route").all((card, route) => route == route_of[card])
     expect column(deck, "stop").all((card, stop) => stop == number_of[card])
@@ -154,8 +233,46 @@ test "following the written instructions sorts any mail, in the fewest passes" (
     expect section.starts_with("{run}: {stop_count.with_commas()} stop")
       and section.contains("feed run-{run}-deck.csv")
   }
+}
 
-  expect delivered == mail.sorted_by(letter => stop_of[letter])
+// The same stretches in as many runs as they can make, since most setups have only a few.
+fn Setup.crowded(self) -> Setup {
+  Setup {
+    ..self,
+    others: @others.map(block => Block { ..block, starts_route: true }),
+    spare_passes: 0,
+  }
+}
+
+test "the separations divide any mail among many runs, in the fewest steps" (
+  setup: Setup,
+  picks: List<u16>,
+) {
+  office = Office(setup.crowded())
+  office.expect_sorted(picks)
+
+  addresses = office.town.addresses()
+  piles = office.separate(addresses)
+  var depth = 0
+  while Int(office.free_bins.size).pow(depth) < office.sections().size { depth += 1 }
+  expect addresses.all(address => piles.count(pile => pile.letters.has(address)) <= depth)
+
+  // With a letter for every address, each bin has the runs that it's said to, and each table has
+  // just the addresses that reach it.
+  for pile in piles {
+    runs = Set.of(pile.letters.map(letter => office.run_of[letter])).keys()
+    expect pile.runs
+      == if runs.size == 1 {
+        "run {runs[0]}"
+      } else {
+        "runs {runs[0]} to {runs[0] + runs.size - 1}"
+      }
+  }
+
+  for own in piles.chunks_by(pile => pile.separation) {
+    table = column(contents(office.written, "separation-{own[0].separation}.csv"), "bin")
+    expect table.keys() == addresses.filter(address => own.any(pile => pile.letters.has(address)))
+  }
 }
 
 // One route's mail from one bin of the last pass.
@@ -250,6 +367,7 @@ test "the instructions name the reserved bins, and say when mail has to be separ
 
   run_count = Set.of(office.run_of.values()).size
   expect office.sections().size == run_count
-  expect lines.any(line => line.starts_with("First separate the mail into its {run_count} runs."))
+  expect lines.any(line => line.starts_with("First separate the mail into its {run_count} runs,"))
     == (run_count > 1)
+  expect not lines.any(line => line.contains("addresses.csv"))
 }

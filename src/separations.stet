@@ -36,6 +36,17 @@ pub fn Separation.outlets(self) -> List<Outlet> {
   }))
 }
 
+// Names the pass that takes the mail of these runs next, once a bin has them.
+pub fn Scheme.destination(self, runs: Span) -> Text {
+  if runs.count() == 1 { return "{runs.name()}, pass 1" }
+
+  // Separations are in order of their first runs, and the larger comes first on a tie.
+  earlier = @separations.partition_point(
+    other => (other.runs.start, -other.runs.end) < (runs.start, -runs.end)
+  )
+  "separation {earlier + 1}"
+}
+
 // Returns the separations for runs that have these numbers of stops.
 pub fn Scheme.new(machine: Machine, run_sizes: [Int]) -> Scheme {
   var scheme = Scheme {}

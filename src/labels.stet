@@ -1,18 +1,34 @@
 // Tray labels, as a page to print and cut up.
 import markup
 import ./runs { Run }
+import ./separations { Outlet, Scheme }
 import ./trays { Tray }
 
 const style: Html = embed "labels.html"
 
-pub fn page(all_runs: [Run]) -> Html {
-  var sections = List<Html>()
+pub fn page(scheme: Scheme, all_runs: [Run]) -> Html {
+  var sections = List.filled_by(scheme.separations.size, index => separation_section(scheme, index))
   for index, run in all_runs { sections.push(section(index + 1, run)) }
   """
     <!doctype html>
     <meta charset="utf-8">
     <title>Tray labels</title>
     {style}{sections}
+    """
+}
+
+fn separation_section(scheme: Scheme, index: Int) -> Html {
+  labels = scheme.separations[index].outlets()
+    .map(outlet => separation_label(index + 1, outlet, scheme.destination(outlet.runs)))
+  "<section><h1>Separation {index + 1}</h1>\n{labels}</section>\n"
+}
+
+fn separation_label(separation: Int, outlet: Outlet, destination: Str) -> Html {
+  """
+    <div class="label"><p>Separation {separation}, bin {outlet.bin}</p>
+    <h2>Mail for {outlet.runs.name()}</h2>
+    <p>Feed into {destination}. Not for delivery.</p></div>
+
     """
 }
 

@@ -26,7 +26,7 @@ pub fn files(plan: Plan, seed: Int) -> List<File> {
   var files: List<File> = [
     File { name: file_names.addresses, text: tables.addresses(plan.runs) },
     File { name: file_names.instructions, text: instructions.text(plan) },
-    File { name: file_names.labels, text: labels.page(plan.runs).text() },
+    File { name: file_names.labels, text: labels.page(plan.scheme, plan.runs).text() },
   ]
 
   town = plan.runs.map(run => run.deliveries())

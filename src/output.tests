@@ -322,8 +322,12 @@ fn squeezed(text: Str) -> Text { text.words().list().join(" ") }
 test "the labels and the list of trays say what each bin holds, and shared bins are announced" (
   setup: Setup,
 ) {
-  office = Office(setup)
-  var labels = List<Text>()
+  office = Office(if each(false, true) { setup.crowded() } else { setup })
+  var labels = office.separate(office.town.addresses()).map(pile => {
+    source = "Separation {pile.separation}, bin {pile.bin}"
+    "{source} Mail for {pile.runs} Feed into {pile.destination}. Not for delivery."
+  })
+
   for index, section in office.sections() {
     run = index + 1
 

@@ -1,4 +1,4 @@
-// A test deck for a run: a card for each address, shuffled.
+// A test deck for a run or for the town: a card for each address, shuffled.
 import csv
 import random
 import ./runs { Delivery }
@@ -7,12 +7,7 @@ import ./runs { Delivery }
 // so on, so the result can be checked by eye.
 pub fn shuffled(deliveries: [Delivery], edit rng: random.Rng) -> Text {
   cards = shuffle(deliveries, edit rng)
-
-  // The machine leaves cards for the same stop in the order they were fed, as this sort does.
-  var sorted = List.filled_by(cards.size, card => card), places = List.filled(cards.size, 0)
-  sorted.sort_by_int(card => cards[card].index)
-  for place, card in sorted { places[card] = place + 1 }
-
+  places = places_of(cards)
   var out = csv.Writer.for_programs(',', line_ending: :lf)
   out.write_row(["street", "house", "route", "stop", "place"])
   for at, card in cards {
@@ -20,6 +15,39 @@ pub fn shuffled(deliveries: [Delivery], edit rng: random.Rng) -> Text {
   }
 
   out.take_text()
+}
+
+// The same for the whole town, given each run's deliveries. Its places go on from run to run.
+pub fn shuffled_town(town: [List<Delivery>], edit rng: random.Rng) -> Text {
+  // Here a delivery's index is counted through the town.
+  var all = List<Delivery>(), run_of_stop = List<Int>()
+  for run, deliveries in town {
+    earlier_stops = run_of_stop.size
+    for delivery in deliveries {
+      index = earlier_stops + delivery.index
+      all.push(Delivery { ..delivery, index })
+      run_of_stop.grow_to(index + 1, run + 1)
+    }
+  }
+
+  cards = shuffle(all, edit rng)
+  places = places_of(cards)
+  var out = csv.Writer.for_programs(',', line_ending: :lf)
+  out.write_row(["street", "house", "run", "route", "stop", "place"])
+  for at, card in cards {
+    run = run_of_stop[card.index]
+    out.write_row([card.street, card.house, "{run}", card.route, "{card.stop}", "{places[at]}"])
+  }
+
+  out.take_text()
+}
+
+// The machine leaves cards for the same stop in the order they were fed, as this sort does.
+fn places_of(cards: [Delivery]) -> List<Int> {
+  var sorted = List.filled_by(cards.size, card => card), places = List.filled(cards.size, 0)
+  sorted.sort_by_int(card => cards[card].index)
+  for place, card in sorted { places[card] = place + 1 }
+  places
 }
 
 // A small deck may come out in order by chance. That would test nothing, so it's shuffled again.

@@ -3,6 +3,7 @@
 pub const addresses = "addresses.csv"
 pub const instructions = "instructions.txt"
 pub const labels = "labels.html"
+pub const town_deck = "town-deck.csv"
 
 pub fn separation_table(separation: Int) -> Text { "separation-{separation}.csv" }
 pub fn bin_table(run: Int, pass: Int) -> Text { "run-{run}-pass-{pass}.csv" }

@@ -25,6 +25,10 @@ pub fn text(plan: Plan) -> Text {
 
   if plan.runs.size > 1 {
     out.add("\nFirst separate the mail into its {plan.runs.size} runs, by machine.\n")
+    out.add(
+      "To test it all, feed {file_names.town_deck} to separation 1. After the separations and every\n"
+    )
+    out.add("run, its places should come out as 1, 2, 3... on through the runs in order.\n")
   }
 
   for index in 0..plan.scheme.separations.size { out.add(separation_section(plan.scheme, index)) }

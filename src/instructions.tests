@@ -47,6 +47,8 @@ test "mail for several runs is separated first, and each later pass says where i
   written = text(plan)
   expect written.contains("""
     First separate the mail into its 4 runs, by machine.
+    To test it all, feed town-deck.csv to separation 1. After the separations and every
+    run, its places should come out as 1, 2, 3... on through the runs in order.
 
 
     SEPARATION 1: runs 1 to 4

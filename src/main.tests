@@ -77,8 +77,10 @@ test "the seed decides the shuffle" with scenarios {
       expect run_command("write town {arguments}").exit_code == 0
     }
 
-    expect read_file("a/run-1-deck.csv") == read_file("b/run-1-deck.csv")
-    expect read_file("a/run-1-deck.csv") != read_file("c/run-1-deck.csv")
+    for deck in ["run-1-deck.csv", "town-deck.csv"] {
+      expect read_file("a/{deck}") == read_file("b/{deck}")
+      expect read_file("a/{deck}") != read_file("c/{deck}")
+    }
   })
 }
 

@@ -35,6 +35,11 @@ pub fn files(plan: Plan, seed: Int) -> List<File> {
     files.push(File { name, text: tables.separation_bins(town, separation) })
   }
 
+  if plan.runs.size > 1 {
+    var rng = random.stream(seed, plan.runs.size)  // The streams below this one are the runs'.
+    files.push(File { name: file_names.town_deck, text: decks.shuffled_town(town, edit rng) })
+  }
+
   for run_index, run in plan.runs {
     deliveries = town[run_index]
     for pass_index, pass in run.passes {

@@ -275,6 +275,36 @@ test "the separations divide any mail among many runs, in the fewest steps" (
   }
 }
 
+test "the town's deck has every address, and comes out with its places in order" (setup: Setup) {
+  office = Office(setup.crowded())
+  has_deck = office.written.any(file => file.name == "town-deck.csv")
+  expect has_deck == (office.sections().size > 1)
+  expect contents(office.written, "instructions.txt").contains("town-deck.csv") == has_deck
+  if not has_deck { return }
+
+  deck = contents(office.written, "town-deck.csv")
+  for name in ["run", "route", "stop"] {
+    expect column(deck, name) == column(contents(office.written, "addresses.csv"), name)
+  }
+
+  place_of = column(deck, "place")
+  expect not place_of.values().is_sorted()
+  expect office.sort(place_of.keys()).map(card => place_of[card])
+    == List.filled_by(place_of.size, at => at + 1)
+}
+
+test "spread changes nothing but the separations, and so nothing in a plan with one run" (
+  setup: Setup,
+) {
+  (spread, plain) = (Office(setup), Office(Setup { ..setup, spread: 1 }))
+  expect spread.written.map(file => file.name) == plain.written.map(file => file.name)
+  for at, file in spread.written {
+    may_differ =
+      file.name.starts_with("separation-") or file.name is "instructions.txt" | "labels.html"
+    expect file == plain.written[at] or (may_differ and plain.sections().size > 1)
+  }
+}
+
 // One route's mail from one bin of the last pass.
 data FilledTray { bin: Int, route: Int, starts_bin: Bool, stops: Text, addresses: Text }
 

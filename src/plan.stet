@@ -12,6 +12,7 @@ pub type Plan {
   pub readonly scheme: Scheme,
 }
   claim every run in @runs { run.is_sound(@machine) }
+  claim @scheme.is_sound(@machine, @runs.size)
   claim routes.each_address_has_one_stop(@runs.flat_map(run => run.routes))
 
 pub data Refusal { problems: List<Problem> }

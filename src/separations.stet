@@ -1,6 +1,8 @@
 // Plans the separations, which divide a town's mixed mail among its runs. Runs and separations are
 // known here by their indexes.
-import ./machine { Machine }
+import ./machine { Machine, is_rising }
+
+part separation_rules, proofs/separations
 
 // The runs from `start` up to, but not including, `end`.
 pub data Span { start: Int, end: Int }
@@ -49,6 +51,8 @@ pub fn Scheme.destination(self, runs: Span) -> Text {
 
 // Returns the separations for runs that have these numbers of stops.
 pub fn Scheme.new(machine: Machine, run_sizes: [Int]) -> Scheme {
+  claim result.is_sound(machine, run_sizes.size)
+
   var scheme = Scheme {}
   if run_sizes.size >= 2 {
     scheme.separate(machine, run_sizes, Span { start: 0, end: run_sizes.size }, none)
@@ -59,10 +63,25 @@ pub fn Scheme.new(machine: Machine, run_sizes: [Int]) -> Scheme {
 
 // Adds a separation for these runs, and then those that it feeds.
 fn Scheme.separate(edit self, machine: Machine, run_sizes: [Int], runs: Span, source: Source?) {
+  proved require 0 <= runs.start and runs.start + 2 <= runs.end <= run_sizes.size
+  proved require @run_sources.size == runs.start and @is_linked(machine, run_sizes.size)
+  proved require supplies(@separations, source, runs.start, runs.end, run_sizes.size)
+  claim @run_sources.size == runs.end and @is_linked(machine, run_sizes.size)
+  claim begins_with(@separations, old @separations)
+  claim adds_few(@separations, old @separations, runs, runs.end, machine)
+
+  spec before = @separations
   index = @separations.size
   shares = share_out(machine, run_sizes, runs)
   @separations.push(Separation { runs, source, shares })
-  for share in shares {
+  spec own = @separations
+  proof push_keeps_links(before, own[index], @run_sources, machine, run_sizes.size)
+  for at, share in shares {
+    invariant begins_with(@separations, own)
+    invariant @run_sources.size == reach(shares[..at], runs)
+    invariant @is_linked(machine, run_sizes.size)
+    invariant adds_few(@separations, before, runs, @run_sources.size, machine)
+
     from = Source { separation: index, bins: share.bins }
     if share.runs.count() == 1 {
       @run_sources.push(from)
@@ -73,7 +92,12 @@ fn Scheme.separate(edit self, machine: Machine, run_sizes: [Int], runs: Span, so
 }
 
 fn share_out(machine: Machine, run_sizes: [Int], runs: Span) -> List<Share> {
-  groups = divide(runs, machine.free_count())
+  proved require runs.start + 2 <= runs.end
+  claim are_sound(result, runs, machine)
+  claim cover(result.map(share => share.runs), runs)
+  claim every share in result { is_smaller(share.runs, runs, machine) }
+
+  groups = divide(runs, machine)
   stop_counts = groups.map(group => run_sizes[group.start..group.end].sum())
 
   // There are bins to spare only if each group is a single run.
@@ -81,6 +105,14 @@ fn share_out(machine: Machine, run_sizes: [Int], runs: Span) -> List<Share> {
   bins = machine.free_bins(bin_counts.sum())
   var shares = List<Share>(), used = 0
   for at, count in bin_counts {
+    invariant shares.size == at and used == bin_counts[..at].sum()
+    invariant every i in 0..at { shares[i].runs == groups[i] }
+    invariant every share in shares {
+      every bin in share.bins { bins[..used].has(bin) }
+    }
+
+    invariant are_sound(shares, runs, machine)
+
     shares.push(Share {
       runs: groups[at],
       stop_count: stop_counts[at],
@@ -94,30 +126,54 @@ fn share_out(machine: Machine, run_sizes: [Int], runs: Span) -> List<Share> {
 }
 
 // Each bin in turn takes as few runs as it can, without leaving too many for the later bins.
-fn divide(runs: Span, bin_count: Int) -> List<Span> {
-  most = largest_power_below(runs.count(), bin_count)
+fn divide(runs: Span, machine: Machine) -> List<Span> {
+  proved require runs.start + 2 <= runs.end
+  claim cover(result, runs) and result.size <= machine.free_count()
+  claim result.size == machine.free_count()
+    or every group in result { group.end == group.start + 1 }
+  claim every group in result { is_smaller(group, runs, machine) }
+
+  // This is the largest power of the free bins that's below the number of runs.
+  bin_count = machine.free_count()
+  depth = machine.passes_for(runs.count())
+  most = bin_count.pow(depth - 1)
   var groups = List<Span>(), start = runs.start
   while start < runs.end {
+    invariant runs.start <= start <= runs.end
+      and cover(groups, Span { start: runs.start, end: start })
+    invariant runs.end - start <= (bin_count - groups.size) * most
+    invariant every group in groups { group.end - group.start <= most }
+    invariant runs.end - start == (bin_count - groups.size) * most
+      or every group in groups { group.end == group.start + 1 }
+
     later_bins = bin_count - groups.size - 1
     end = max(start + 1, runs.end - later_bins * most)
     groups.push(Span { start, end })
     start = end
   }
 
-  groups
-}
+  prove every group in groups { is_smaller(group, runs, machine) } by {
+    fits_one_less(group, runs, depth, machine)
+  }
 
-fn largest_power_below(limit: Int, base: Int) -> Int {
-  var power = 1
-  while power * base < limit { power *= base }
-  power
+  groups
 }
 
 // Returns a number of bins for each run. Each spare bin goes to the run with the most stops per bin
 // so far, or the earliest of those.
 fn spread(stop_counts: [Int], bin_count: Int, max_spread: Int) -> List<Int> {
+  proved require stop_counts.size <= bin_count
+  claim result.size == stop_counts.size and result.sum() <= bin_count
+  claim every run, count in result { count == 1 or 1 < count <= min(max_spread, stop_counts[run]) }
+  claim stop_counts.size < bin_count or every count in result { count == 1 }
+
   var counts = List.filled(stop_counts.size, 1)
-  for _ in stop_counts.size..bin_count {
+  for used in stop_counts.size..bin_count {
+    invariant counts.size == stop_counts.size and counts.sum() == used
+    invariant every run, count in counts {
+      count == 1 or 1 < count <= min(max_spread, stop_counts[run])
+    }
+
     var fullest: Int? = none
     for run, stops in stop_counts {
       if counts[run] >= min(max_spread, stops) { continue }

@@ -2,7 +2,8 @@ type FewBins = Int where 2 <= it <= 7
 type SomeRuns = Int where 2 <= it <= 130
 
 fn run_counts(run_count: Int, bin_count: Int) -> List<Int> {
-  divide(Span { start: 10, end: 10 + run_count }, bin_count).map(group => group.count())
+  divide(Span { start: 10, end: 10 + run_count }, Machine(bin_count, [], 1))
+    .map(group => group.count())
 }
 
 expect run_counts(6, bin_count: 3) == [1, 2, 3]

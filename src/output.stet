@@ -5,7 +5,8 @@ import ./file_names
 import ./instructions
 import ./labels
 import ./plan { Plan }
-import ./runs { Run }
+import ./runs { Delivery, Run }
+import ./separations { Separation }
 import ./tables
 
 pub data File { name: Text, text: Text }
@@ -18,9 +19,25 @@ spec fn has_table(written: [File], run: Run, run_index: Int, pass_index: Int) ->
   }
 }
 
+spec fn has_separation_table(
+  written: [File],
+  town: [List<Delivery>],
+  separation: Separation,
+  index: Int,
+) -> Bool {
+  any file in written {
+    file.name == "separation-{index + 1}.csv"
+      and file.text == tables.csv_of(tables.separation_table(town, separation.shares))
+  }
+}
+
 pub fn files(plan: Plan, seed: Int) -> List<File> {
   claim every run_index, run in plan.runs {
     every pass_index in 0..run.passes.size { has_table(result, run, run_index, pass_index) }
+  }
+
+  claim every index, separation in plan.scheme.separations {
+    has_separation_table(result, plan.runs.map(run => run.deliveries()), separation, index)
   }
 
   var files: List<File> = [

@@ -89,3 +89,26 @@ pub proof fn tables_use_only_free_bins(plan: Plan, run: Run, pass: Pass) {
 
   counts_stops(run.routes)
 }
+
+// The bin that a run's stop is dealt to.
+pub spec fn dealt(bins: [Int], index: Int) -> Int {
+  if bins.size == 0 { 0 } else { bins.get(index % bins.size) else 0 }
+}
+
+pub spec fn dealt_rows(deliveries: [Delivery], bins: [Int]) -> [Row] {
+  deliveries.map(delivery => Row {
+    street: delivery.street,
+    house: delivery.house,
+    bin: dealt(bins, delivery.index),
+  })
+}
+
+pub spec fn share_rows(town: [List<Delivery>], share: Share) -> [Row] {
+  if not (0 <= share.runs.start <= share.runs.end <= town.size) { return [] }
+  town[share.runs.start..share.runs.end].flat_map(deliveries => dealt_rows(deliveries, share.bins))
+}
+
+// `town` has each run's deliveries.
+pub spec fn separation_table(town: [List<Delivery>], shares: [Share]) -> [Row] {
+  shares.flat_map(share => share_rows(town, share))
+}

@@ -5,10 +5,10 @@ import ./passes { Pass }
 import ./plan { Plan }
 import ./routes { Listing, Route }
 import ./runs { Delivery, Run }
-import ./separations { Separation }
+import ./separations { Scheme, Separation, Share, Source, Span }
 import ./stretches { Stop }
 
-part table_rules, proofs/tables
+part table_rules, proofs/tables, proofs/separation_tables
 
 // Says which run, route and stop each address belongs to.
 pub fn addresses(all_runs: [Run]) -> Text {
@@ -45,16 +45,37 @@ pub fn bins(deliveries: [Delivery], pass: Pass) -> Text {
 // Says which bin each address of its runs goes to in a separation. `town` has each run's
 // deliveries.
 pub fn separation_bins(town: [List<Delivery>], separation: Separation) -> Text {
+  claim result == csv_of(separation_table(town, separation.shares))
+
   var out = csv.Writer.for_programs(',', line_ending: :lf)
   out.write_row(["street", "house", "bin"])
-  for share in separation.shares {
-    for deliveries in town[share.runs.start..share.runs.end] {
-      for delivery in deliveries {
-        bin = share.bins[delivery.index % share.bins.size]
-        out.write_row([delivery.street, delivery.house, "{bin}"])
-      }
+  for done, share in separation.shares {
+    spec earlier = separation_table(town, separation.shares[..done])
+
+    invariant holds(out, earlier)
+
+    own = town[share.runs.start..share.runs.end]
+    for at, deliveries in own {
+      invariant holds(out, earlier + own[..at].flat_map(other => dealt_rows(other, share.bins)))
+
+      deal(edit out, deliveries, share.bins)
     }
   }
 
   out.take_text()
+}
+
+// Adds a row for each address of a run, whose stops are dealt to these bins like cards.
+fn deal(edit out: csv.Writer, deliveries: [Delivery], bins: [Int]) {
+  proved require is_plain(out)
+  claim is_plain(out)
+  claim out.pending_text() == (old out).pending_text() + lines_of(dealt_rows(deliveries, bins))
+
+  for at, delivery in deliveries {
+    invariant is_plain(out)
+    invariant out.pending_text()
+      == (old out).pending_text() + lines_of(dealt_rows(deliveries[..at], bins))
+
+    out.write_row([delivery.street, delivery.house, "{bins[delivery.index % bins.size]}"])
+  }
 }

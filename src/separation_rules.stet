@@ -45,6 +45,7 @@ pub spec fn supplies(
 pub spec fn are_linked(all: [Separation], machine: Machine, run_count: Int) -> Bool {
   every index, separation in all {
     0 <= separation.runs.start
+      and separation.runs.start + 2 <= separation.runs.end
       and separation.runs.end <= run_count
       and are_sound(separation.shares, separation.runs, machine)
       and supplies(

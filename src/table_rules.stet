@@ -92,7 +92,7 @@ pub proof fn tables_use_only_free_bins(plan: Plan, run: Run, pass: Pass) {
 
 // The bin that a run's stop is dealt to.
 pub spec fn dealt(bins: [Int], index: Int) -> Int {
-  if bins.size == 0 { 0 } else { bins.get(index % bins.size) else 0 }
+  if bins.size == 0 { 0 } else { bins[index.floor_mod(bins.size)] }
 }
 
 pub spec fn dealt_rows(deliveries: [Delivery], bins: [Int]) -> [Row] {
@@ -111,4 +111,85 @@ pub spec fn share_rows(town: [List<Delivery>], share: Share) -> [Row] {
 // `town` has each run's deliveries.
 pub spec fn separation_table(town: [List<Delivery>], shares: [Share]) -> [Row] {
   shares.flat_map(share => share_rows(town, share))
+}
+
+// The mail that's taken from a source, once these separations have each been fed from their own.
+pub spec fn taken(
+  mail: [Letter],
+  town: [List<Delivery>],
+  done: [Separation],
+  source: Source?,
+) -> [Letter] {
+  from = source else return mail
+  separation = done.get(from.separation) else return []
+  fed = taken(mail, town, done[..from.separation], separation.source)
+  emptied(fed, separation_table(town, separation.shares), from.bins)
+}
+
+// What comes out of the first `count` runs, one after another, when the town is given this mail.
+pub spec fn after_runs(mail: [Letter], town: [List<Delivery>], plan: Plan, count: Int) -> [Letter] {
+  run = plan.runs.get(count - 1) else return []
+  deliveries = town.get(count - 1) else return []
+  fed = taken(mail, town, plan.scheme.separations, plan.scheme.run_sources.get(count - 1))
+  after_runs(mail, town, plan, count - 1) + after_tables(fed, deliveries, run.passes)
+}
+
+pub spec fn stops_of(all_runs: [Run]) -> [Stop] { all_runs.flat_map(run => run.stops()) }
+
+// True if the town has each run's deliveries, as they're given to the tables.
+pub spec fn is_town_of(town: [List<Delivery>], all_runs: [Run]) -> Bool {
+  town.size == all_runs.size and every index, run in all_runs {
+    run.deliveries() returns _ and town[index] == run.deliveries()
+  }
+}
+
+// The passes are known to sort any deck that a List can hold.
+pub spec fn fits_in_a_list(mail: [Letter]) -> Bool { mail.size <= 1 << 48 }
+
+// Any mix of the town's mail comes out of the separations and the runs in delivery order, run after
+// run, with no letter lost or repeated, and the letters for one stop stay in the order they were
+// fed.
+pub proof fn tables_sort_the_town(plan: Plan, town: [List<Delivery>], mail: [Letter]) {
+  require is_town_of(town, plan.runs),
+    are_addressed(mail, stops_of(plan.runs)),
+    fits_in_a_list(mail)
+  claim is_delivery_order(after_runs(mail, town, plan, plan.runs.size), mail, stops_of(plan.runs))
+
+  town_is_listed(plan, town)
+  all_are_in_runs(mail, plan.runs)
+  sorts_first_runs(mail, town, plan, plan.runs.size)
+}
+
+// No letter is fed to more than `limit` separations, if the number of free bins to that power is at
+// least the number of runs.
+pub proof fn letters_meet_few_separations(
+  plan: Plan,
+  town: [List<Delivery>],
+  mail: [Letter],
+  letter: Letter,
+  limit: Int,
+) {
+  require is_town_of(town, plan.runs), are_addressed(mail, stops_of(plan.runs))
+  require limit >= 0, plan.runs.size <= plan.machine.capacity(limit)
+
+  spec all = plan.scheme.separations
+  claim all.count(separation => taken(mail, town, all, separation.source).has(letter)) <= limit
+
+  town_is_listed(plan, town)
+  all_are_in_runs(mail, plan.runs)
+  meets_own_separations(mail, town, plan, letter, all.size)
+}
+
+// No separation's table names a reserved bin, or one that the machine doesn't have.
+pub proof fn separations_use_only_free_bins(
+  plan: Plan,
+  town: [List<Delivery>],
+  separation: Separation,
+) {
+  require plan.scheme.separations.has(separation)
+  claim every row in separation_table(town, separation.shares) { plan.machine.is_free(row.bin) }
+
+  prove every share in separation.shares {
+    every row in share_rows(town, share) { share.bins.has(row.bin) }
+  }
 }

@@ -1,6 +1,6 @@
 // The tables that machines read, as CSV. They hold names exactly as the plan has them.
 import csv
-import ./machine
+import ./machine { Machine }
 import ./passes { Pass }
 import ./plan { Plan }
 import ./routes { Listing, Route }

@@ -81,6 +81,7 @@ proof fn push_keeps_links(
 ) {
   require are_linked(earlier, machine, run_count), are_supplied(earlier, sources, run_count)
   require 0 <= added.runs.start,
+    added.runs.start + 2 <= added.runs.end,
     added.runs.end <= run_count,
     are_sound(added.shares, added.runs, machine)
   require supplies(earlier, added.source, added.runs.start, added.runs.end, run_count)

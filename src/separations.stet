@@ -74,12 +74,8 @@ fn Scheme.separate(edit self, machine: Machine, run_sizes: [Int], runs: Span, so
   index = @separations.size
   shares = share_out(machine, run_sizes, runs)
   @separations.push(Separation { runs, source, shares })
-  spec own = @separations
-  proof push_keeps_links(before, own[index], @run_sources, machine, run_sizes.size)
   for at, share in shares {
-    invariant begins_with(@separations, own)
     invariant @run_sources.size == reach(shares[..at], runs)
-    invariant @is_linked(machine, run_sizes.size)
     invariant adds_few(@separations, before, runs, @run_sources.size, machine)
 
     from = Source { separation: index, bins: share.bins }
@@ -142,7 +138,6 @@ fn divide(runs: Span, machine: Machine) -> List<Span> {
     invariant runs.start <= start <= runs.end
       and cover(groups, Span { start: runs.start, end: start })
     invariant runs.end - start <= (bin_count - groups.size) * most
-    invariant every group in groups { group.end - group.start <= most }
     invariant runs.end - start == (bin_count - groups.size) * most
       or every group in groups { group.end == group.start + 1 }
 
@@ -170,9 +165,6 @@ fn spread(stop_counts: [Int], bin_count: Int, max_spread: Int) -> List<Int> {
   var counts = List.filled(stop_counts.size, 1)
   for used in stop_counts.size..bin_count {
     invariant counts.size == stop_counts.size and counts.sum() == used
-    invariant every run, count in counts {
-      count == 1 or 1 < count <= min(max_spread, stop_counts[run])
-    }
 
     var fullest: Int? = none
     for run, stops in stop_counts {

@@ -29,10 +29,6 @@ spec fn mail_of(mail: [Letter], all_runs: [Run], start: Int, end: Int) -> [Lette
   mail.filter(letter => start <= run_of(letter, all_runs) < end)
 }
 
-spec fn are_in_runs(mail: [Letter], all_runs: [Run]) -> Bool {
-  every letter in mail { 0 <= run_of(letter, all_runs) < all_runs.size }
-}
-
 // True if the town has each run's deliveries, and no address is at two stops or in two runs.
 spec fn lists_town(town: [List<Delivery>], all_runs: [Run]) -> Bool {
   town.size == all_runs.size and every index, run in all_runs {
@@ -52,47 +48,15 @@ proof fn stops_of_routes(all_runs: [Run]) {
   claim all_runs.flat_map(run => run.routes).flat_map(route => route.stops) == stops_of(all_runs)
 }
 
-proof fn stop_in_either(letter: Letter, first: [Stop], second: [Stop]) {
-  claim stop_of(letter, first + second)
-    == if stop_of(letter, first) >= 0 {
-      stop_of(letter, first)
-    } else if stop_of(letter, second) >= 0 {
-      first.size + stop_of(letter, second)
-    } else {
-      -1
-    }
-}
-
 proof fn has_stop_if_has_run(letter: Letter, all_runs: [Run]) {
   claim (stop_of(letter, stops_of(all_runs)) >= 0) == (run_of(letter, all_runs) >= 0)
 
-  if all_runs.last() is some(last) {
-    has_stop_if_has_run(letter, all_runs[..all_runs.size - 1])
-    stop_in_either(letter, stops_of(all_runs[..all_runs.size - 1]), last.stops())
-  }
+  if all_runs.last() is some(last) { has_stop_if_has_run(letter, all_runs[..all_runs.size - 1]) }
 }
 
 proof fn all_are_in_runs(mail: [Letter], all_runs: [Run]) {
   require are_addressed(mail, stops_of(all_runs))
-  claim are_in_runs(mail, all_runs)
   claim mail_of(mail, all_runs, 0, all_runs.size) == mail
-
-  prove every letter in mail { 0 <= run_of(letter, all_runs) < all_runs.size } by {
-    has_stop_if_has_run(letter, all_runs)
-  }
-
-  filter_all(mail, letter => 0 <= run_of(letter, all_runs) < all_runs.size)
-}
-
-proof fn not_in_both(letter: Letter, first: [Stop], second: [Stop], rest: [Stop]) {
-  require are_apart(first + second + rest)
-  claim stop_of(letter, first) < 0 or stop_of(letter, second) < 0
-
-  (i, j) = (stop_of(letter, first), stop_of(letter, second))
-  if i >= 0 and j >= 0 {
-    prove (first + second + rest)[i] == first[i]
-    prove (first + second + rest)[first.size + j] == second[j]
-  }
 }
 
 proof fn has_one_run(letter: Letter, all_runs: [Run], index: Int) {
@@ -101,8 +65,6 @@ proof fn has_one_run(letter: Letter, all_runs: [Run], index: Int) {
 
   (first, rest) = (all_runs[..index], all_runs[index + 1..])
   prove all_runs == first + [all_runs[index]] + rest
-  prove stops_of(all_runs) == stops_of(first) + all_runs[index].stops() + stops_of(rest)
-  not_in_both(letter, stops_of(first), all_runs[index].stops(), stops_of(rest))
   has_stop_if_has_run(letter, first)
 }
 
@@ -161,9 +123,6 @@ proof fn share_is_dealt(
   own = town[share.runs.start..share.runs.end]
   prove sends(share_rows(town, share), letter, bin)
     == any deliveries in own { sends(dealt_rows(deliveries, share.bins), letter, bin) }
-  if share.runs.has(run_of(letter, all_runs)) {
-    prove own[run_of(letter, all_runs) - share.runs.start] == town[run_of(letter, all_runs)]
-  }
 }
 
 // True if the share's bins get just the letters that are dealt to them.
@@ -392,11 +351,7 @@ proof fn sorts_one_run(mail: [Letter], town: [List<Delivery>], plan: Plan, index
   )
 
   run_gets_its_mail(mail, town, plan, index)
-  counts_stops(run.routes)
-  prove passes.sorts_any_deck(run.passes, run.stops().size)
-  prove fed.size <= mail.size
   prove every letter in fed { mail.has(letter) }
-  prove are_addressed(fed, run.stops())
   tables_sort_any_mail(plan, run, fed)
 }
 
@@ -449,18 +404,11 @@ proof fn joins_orders(
   require is_delivery_order(back, addressed_to(mail, second), second)
   claim is_delivery_order(front + back, addressed_to(mail, first + second), first + second)
 
-  prove are_addressed(front, first) and are_addressed(back, second)
-  prove is_permutation(
-    addressed_to(mail, first) + addressed_to(mail, second),
-    addressed_to(mail, first + second),
-  )
   prove every index in 0..(first + second).size {
     mail_for(index, front + back, first + second)
       == mail_for(index, addressed_to(mail, first + second), first + second)
   } by {
-    mail_for_addressed(mail, first + second, index)
     mail_for_joined(mail, first, second, index)
-    mail_for_joined(front + back, first, second, index)
     if index < first.size {
       mail_for_addressed(mail, first, index)
       has_none_for(back, first, second, index)
@@ -487,7 +435,6 @@ proof fn sorts_first_runs(mail: [Letter], town: [List<Delivery>], plan: Plan, co
     fed = taken(mail, town, plan.scheme.separations, plan.scheme.run_sources.get(count - 1))
     sorts_first_runs(mail, town, plan, count - 1)
     sorts_one_run(mail, town, plan, count - 1)
-    prove stops == first + run.stops()
     prove every letter: Letter {
       (stop_of(letter, first) < 0 or stop_of(letter, run.stops()) < 0)
         and stop_of(letter, first + run.stops())
@@ -497,11 +444,9 @@ proof fn sorts_first_runs(mail: [Letter], town: [List<Delivery>], plan: Plan, co
             stop_of(letter, first)
           }
     } by {
-      stop_in_either(letter, first, run.stops())
       has_stop_if_has_run(letter, plan.runs[..count - 1])
     }
 
-    prove mail_of(mail, plan.runs, count - 1, count) == addressed_to(mail, run.stops())
     joins_orders(
       mail,
       after_runs(mail, town, plan, count - 1),

@@ -71,20 +71,3 @@ proof fn fits_one_less(group: Span, runs: Span, depth: Int, machine: Machine) {
     power_grows_with_exponent(machine.free_count(), depth - 1, max(limit - 1, depth - 1))
   }
 }
-
-proof fn push_keeps_links(
-  earlier: [Separation],
-  added: Separation,
-  sources: [Source],
-  machine: Machine,
-  run_count: Int,
-) {
-  require are_linked(earlier, machine, run_count), are_supplied(earlier, sources, run_count)
-  require 0 <= added.runs.start,
-    added.runs.start + 2 <= added.runs.end,
-    added.runs.end <= run_count,
-    are_sound(added.shares, added.runs, machine)
-  require supplies(earlier, added.source, added.runs.start, added.runs.end, run_count)
-  claim are_linked(earlier + [added], machine, run_count)
-  claim are_supplied(earlier + [added], sources, run_count)
-}

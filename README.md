@@ -7,15 +7,17 @@ three passes the letters are in delivery order.
     ./mailsort check examples/millbrook.plan
     ./mailsort write examples/millbrook.plan millbrook
 
-`check` lists the runs, or says what's wrong with the plan. `write` also fills a folder, which has
-to be new or empty:
+`check` lists the separations and the runs, or says what's wrong with the plan. `write` also fills a
+folder, which has to be new or empty:
 
 | File | What it holds |
 |-|-|
-| instructions.txt | Which table to load, what to feed and which bins to empty, for each pass |
+| instructions.txt | Which table to load, what to feed and which bins to empty, for each separation and each pass |
+| separation-1.csv, … | The machine's tables for dividing the mail among the runs, if there are two or more |
 | run-1-pass-1.csv, … | The machine's tables: a bin for each address |
-| labels.html | A label to print for every tray, between passes and after the last |
+| labels.html | A label to print for every tray, after a separation, between passes and after the last |
 | run-1-deck.csv, … | A shuffled card for each address. Once sorted, its `place` column reads 1, 2, 3… `--seed N` gives another shuffle |
+| town-deck.csv | The same for the whole town, if it has two or more runs. It's fed to separation 1, and its places go on through the runs |
 | addresses.csv | The run, route and stop of each address |
 
 An empty folder is replaced by the full one, so it can't be `.` or a link, and it loses its group and
@@ -46,6 +48,7 @@ the output can't be written.
 | `bins N` | The machine has bins 1 to N |
 | `reserve BIN...` | These bins get no mail |
 | `passes N` | The most passes that a run may take. It's 3 if you leave this out |
+| `spread N` | The most bins that a separation with bins to spare may give to one run. It's 1 if you leave this out |
 | `route NAME` | Begins a route. Its stretches follow, in walking order |
 | `odd FROM to TO STREET`, or `even` | One side of a street, walked from the first number to the second, up or down. They can be up to 1,000,000 apart |
 | `both FROM to TO STREET` | Every number, crossing from side to side |
@@ -78,6 +81,16 @@ aren't refused, and each makes a new street. Write `12-1/4` and `12-1/2A`.
 Routes fill runs in the order they're written, and are never split. With B free bins, a run of P
 passes holds up to B^P stops.
 
+## Separations
+
+A plan with two or more runs begins with separations, which are passes that only divide mixed mail
+among the runs. They don't count toward a run's passes or the `passes` limit.
+
+Separation 1 is fed all of the mail, and gives each run a bin. If there are more runs than free bins,
+some bins take several runs, and each of those feeds a separation of its own. One bin fills fast with
+a whole run's mail, so `spread` lets the runs with the most stops have the spare bins too. NOTES.md
+has the exact rules.
+
 ## What's proved and what's tested
 
 The proofs start once the plan has been read, and stop at the text of the machine's tables. They
@@ -105,9 +118,17 @@ Proved of the tables:
 - A run takes no more passes than the plan allows. It takes more than one only if fewer couldn't
   tell its stops apart.
 
+Proved of the separations:
+- Each has a table, whose text deals the stops of each of its runs to that run's bins in turn.
+- Any mix of the town's mail comes out of the separations' tables and the runs' in delivery order,
+  run after run, if each is fed from the planned bins. No letter is lost or repeated, and the letters
+  for one stop stay in the order they were fed.
+- With B free bins, no letter is fed to more than D separations if B^D is at least the number of runs.
+- No separation's table names a reserved bin, or one that the machine doesn't have.
+
 Proved of refusals:
-- A machine is refused only if it has under two free bins or no passes, or reserves a bin twice or
-  one that it doesn't have.
+- A machine is refused only if it has under two free bins, no passes or a `spread` of 0, or reserves
+  a bin twice or one that it doesn't have.
 - An exception is refused only if it names a house that isn't there, adds one that is, lists one
   twice, or would move one that already shares a stop.
 - Apart from those, a plan that has been read is refused only if a route has no stops or too many
@@ -117,14 +138,16 @@ Proved of refusals:
 Only tested:
 - Reading the plan and refusing a mistyped line, and the words and line numbers of messages.
 - Deciding whether two spellings are one street or one house. An overlap is found only if they match.
-- instructions.txt, which has to list the bins in the planned order, and addresses.csv, by which
-  mail is separated into runs. The tests follow the written files, for generated towns and for a
-  city of 220,000 addresses, and compare the mail with an order that's worked out separately. The
-  generated towns have every kind of stretch, several on one street, and several exceptions to each.
+- instructions.txt, which has to name the planned bins in the planned order, and addresses.csv. The
+  tests follow the written files, for generated towns and for a city of 220,000 addresses, and
+  compare the mail with an order that's worked out separately. The generated towns have every kind of
+  stretch, several on one street, and several exceptions to each.
+- Just which runs share a separation's bin, how many bins each run gets, and how the separations are
+  numbered. These are compared with plain models of the rules.
 - The labels, the list of trays and the notices of shared bins, which are compared with what each
   bin holds once a generated town's mail has gone through. How they look on paper isn't tested.
 - The test decks, the summary, filling a run before starting the next, and starting each route in a
   new bin when there's room.
 - Saving: the folder is whole or absent after a crash or a disk failure, and no file is overwritten.
 
-Writing a plan of 2 million addresses took 1.5 seconds and 700 MB.
+Writing a plan of 2 million addresses in 572 runs took 2.5 seconds and 850 MB.

@@ -59,6 +59,7 @@ pub fn files(plan: Plan, seed: Int) -> List<File> {
 
   for run_index, run in plan.runs {
     deliveries = town[run_index]
+    prove deliveries == run.deliveries()  // This spares the prover a long search.
     for pass_index, pass in run.passes {
       name = file_names.bin_table(run_index + 1, pass_index + 1)
       files.push(File { name, text: tables.bins(deliveries, pass) })

@@ -1,7 +1,8 @@
 # Notes
 
 ## Open questions
-None.
+- May `own bins` give a run an extra pass, to save a run? On 3 free bins, two routes of 4 stops need 2
+  passes, but would have bins of their own only with 3. Rule 4 forbids that, so they're two runs.
 
 ## Rules that must always hold
 1. If I follow the reloading instructions, any mix of the town's mail comes out in exact delivery
@@ -18,6 +19,10 @@ None.
    of them, and then the rest still do.
 9. With B free bins, no letter goes through more than D separations if B^D is at least the number
    of runs.
+10. With `own bins`, no bin of a last pass holds mail for two routes.
+11. Adding `own bins` never gets a good plan refused.
+12. If no bin of a plan's last passes is shared without `own bins`, adding it changes neither the
+    summary nor the files.
 
 ## Other rules
 - Street and route names are the same whatever their case, spacing, periods and commas, and whichever
@@ -61,11 +66,17 @@ None.
 - A run's bins are next to each other among the free ones. Its stops are dealt to them like cards, in
   delivery order, starting with the lowest. Houses at one stop share a bin.
 - `spread` is read and refused as `passes` is, so `spread 0` is refused even in a plan with one run.
-- A run ends only when the next route wouldn't fit, and takes at least one pass.
+- `own bins` may stand wherever `passes` may. A second one is refused, as is any other line that begins
+  with the word `own`. As after `passes`, `#5` doesn't begin a comment there.
+- Each run takes as many of the next routes as it has room for, and takes at least one pass.
+- With `own bins`, a run has room for routes only if each can have its own bins in the passes that
+  their stops require. More stops may require another pass, whose bins hold more, so a run can have
+  room for three routes though it has none for just the first two.
 - The lowest free bins are used first. Bins are shared out by stops, and not by volume of mail.
-- In the last pass, each route in turn starts a new bin if the run still has room for that.
-  Otherwise routes share a bin, so as not to take another pass. That bin is split by hand, and each
-  part has its own tray and label.
+- In the last pass, each route in turn starts the next free bin if the run still has room for that, as
+  it always has with `own bins`, and fills each bin before it starts another. Otherwise routes share a
+  bin, so as not to take another pass. That bin is split by hand, and each part has its own tray and
+  label.
 - A test deck with two or more stops, a run's or the town's, is never already in order. The same plan
   and seed give the same files, and the seed is 1 unless it's given.
 - The folder that holds the output folder has to exist.

@@ -100,6 +100,11 @@ pub fn Machine.passes_for(self, stop_count: Int) -> Int {
   passes
 }
 
+// Returns how many stops a bin of the last pass holds, in a run of this many stops.
+pub fn Machine.stops_per_bin(self, stop_count: Int) -> Int {
+  @free_count().pow(@passes_for(stop_count) - 1)
+}
+
 // True if this many stops can be sorted in one run.
 pub fn Machine.fits(self, stop_count: Int) -> Bool {
   claim result == (stop_count <= @capacity(@max_passes))

@@ -12,6 +12,11 @@ test "another pass is needed just past each power of the free bins" {
   expect machine.fits(1000) and not machine.fits(1001)
 }
 
+test "a bin of the last pass holds as many stops as the earlier passes can tell apart" {
+  machine = Machine(12, [1, 12], 3)
+  expect [1, 10, 11, 100, 101].map(stops => machine.stops_per_bin(stops)) == [1, 1, 10, 10, 100]
+}
+
 test "a machine that can't sort is refused" {
   expect Machine(5, [6], 2) fails :no_such_bin(6)
   expect Machine(5, [0], 2) fails :no_such_bin(0)

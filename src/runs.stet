@@ -83,30 +83,55 @@ pub fn Run.deliveries(self) -> List<Delivery> {
   deliveries
 }
 
-// Keeps the routes in order, and starts a new run only when the next route wouldn't fit.
-pub fn make_runs(machine: Machine, routes: [Route]) -> List<Run> {
+// Keeps the routes in order, and gives each run as many of them as it has room for.
+pub fn make_runs(machine: Machine, routes: [Route], own_bins: Bool) -> List<Run> {
   claim fails == any route in routes { route.stops.size > machine.capacity(machine.max_passes) }
   claim if succeeds { result.flat_map(run => run.routes) == routes }
   claim if succeeds {
     every run in result { run.is_sound(machine) }
   }
 
-  var runs = List<Run>(), waiting = List<Route>(), waiting_stops = 0
-  for at, route in routes {
-    invariant runs.flat_map(run => run.routes) + waiting == routes[..at]
-
+  for route in routes {
     if not machine.fits(route.stops.size) { fail too_long(machine, route) }
-    if not machine.fits(waiting_stops + route.stops.size) {
-      runs.push(run_of(machine, replace(edit waiting, [])))
-      waiting_stops = 0
-    }
-
-    waiting.push(route)
-    waiting_stops += route.stops.size
   }
 
-  if not waiting.is_empty() { runs.push(run_of(machine, waiting)) }
+  sizes: List<Size> = routes.map(route => route.stops.size)
+  var runs = List<Run>(), start = 0
+  while start < routes.size {
+    invariant 0 <= start <= routes.size and runs.flat_map(run => run.routes) == routes[..start]
+
+    end = start + count_fitting(machine, sizes[start..], own_bins)
+    runs.push(run_of(machine, routes[start..end]))
+    start = end
+  }
+
   runs
+}
+
+// Returns the most routes of these sizes, from the first on, that one run has room for.
+//
+// A run is never given an extra pass for the sake of own bins. But more stops may require one, and
+// its bins then hold more, so the search goes on past a route that finds no bins left.
+fn count_fitting(machine: Machine, sizes: [Size], own_bins: Bool) -> Int {
+  var count = 0, stop_count = 0, per_bin = 1, filled = 0
+  for at, size in sizes {
+    stop_count += size
+    if not machine.fits(stop_count) { break }
+    if own_bins {
+      if at >= machine.free_count() { break }  // Each route takes a bin, however much that holds.
+      if machine.stops_per_bin(stop_count) != per_bin {
+        per_bin = machine.stops_per_bin(stop_count)
+        filled = sizes[..at].sum(earlier => Int(earlier).ceil_div(per_bin))
+      }
+
+      filled += Int(size).ceil_div(per_bin)
+      if filled > machine.free_count() { continue }
+    }
+
+    count = at + 1
+  }
+
+  count
 }
 
 fn run_of(machine: Machine, take routes: List<Route>) -> Run {

@@ -49,6 +49,7 @@ the output can't be written.
 | `reserve BIN...` | These bins get no mail |
 | `passes N` | The most passes that a run may take. It's 3 if you leave this out |
 | `spread N` | The most bins that a separation with bins to spare may give to one run. It's 1 if you leave this out |
+| `own bins` | No bin of a run's last pass holds mail for two routes. This may take more runs |
 | `route NAME` | Begins a route. Its stretches follow, in walking order |
 | `odd FROM to TO STREET`, or `even` | One side of a street, walked from the first number to the second, up or down. They can be up to 1,000,000 apart |
 | `both FROM to TO STREET` | Every number, crossing from side to side |
@@ -80,6 +81,12 @@ aren't refused, and each makes a new street. Write `12-1/4` and `12-1/2A`.
 
 Routes fill runs in the order they're written, and are never split. With B free bins, a run of P
 passes holds up to B^P stops.
+
+One route may then end, and the next begin, in the same bin of the last pass, which has to be split by
+hand. With `own bins`, each route begins in the next free bin, so every bin goes straight into one
+carrier's tray. A bin holds B^(P-1) stops, and each run takes as many routes as it has bins for. A run
+never takes more passes than its stops require, even if that would make room for another route.
+Earlier passes and separations still mix routes.
 
 ## Separations
 

@@ -62,7 +62,7 @@ fn Plan.of(file: PlanFile) -> Plan {
   expanded = file.routes.map(description => description.expand())
   overlaps = routes.find_overlaps(expanded)
   if not overlaps.is_empty() { fail Refusal { problems: overlaps } }
-  all_runs = runs.make_runs(file.machine, expanded, own_bins: false)
+  all_runs = runs.make_runs(file.machine, expanded, file.own_bins)
   scheme = Scheme(file.machine, all_runs.map(run => run.stop_count()))
   Plan { machine: file.machine, runs: all_runs, scheme }
 }

@@ -11,7 +11,7 @@ import ./stretches {
 const default_passes = 3
 const default_spread = 1
 
-pub data PlanFile { machine: Machine, routes: List<Description> }
+pub data PlanFile { machine: Machine, own_bins: Bool, routes: List<Description> }
 
 // A line of the file, in words. Its comment, if it has one, starts with the #.
 data Line { number: Int, keyword: Text, rest: List<Text>, comment: Text }
@@ -23,6 +23,7 @@ type Reader {
   bins: Number? = none,
   passes: Number? = none,
   spread: Number? = none,
+  own_bins_line: Int? = none,
   reserved: List<Number> = [],
   routes: List<Description> = [],
   route_lines: Map<Text, Int> = Map(),  // By the key of each route's name.
@@ -41,7 +42,7 @@ pub fn parse(text: Str) -> PlanFile {
     fail Problem { line: none, message: "the plan has no routes" }
   }
 
-  PlanFile { machine: built, routes: reader.routes }
+  PlanFile { machine: built, own_bins: reader.own_bins_line is not none, routes: reader.routes }
 }
 
 // Returns none for a blank line or a comment. Within a line, a # before a digit doesn't begin a
@@ -70,6 +71,7 @@ fn Reader.read_line(edit self, line: Line) {
     "bins" => @bins = line.setting(@bins)
     "passes" => @passes = line.setting(@passes)
     "spread" => @spread = line.setting(@spread)
+    "own" => @set_own_bins(line)
     "reserve" => @reserved.append(line.reserved_bins())
     "route" => @start_route(line)
     "odd" => @add_walk(line, :odd)
@@ -80,10 +82,20 @@ fn Reader.read_line(edit self, line: Line) {
     "add" => @add_exception(line, line.add())
     "together" => @add_exception(line, line.together())
     else => {
-      keywords = "bins, reserve, passes, spread, route, odd, even, both, at, skip, add or together"
+      keywords =
+        "bins, reserve, passes, spread, own, route, odd, even, both, at, skip, add or together"
       fail line.problem("a line begins with {keywords}, and not with \"{line.keyword}\"")
     }
   }
+}
+
+fn Reader.set_own_bins(edit self, line: Line) {
+  if line.rest.join(" ").lower_ascii() != "bins" { fail line.expected("bins") }
+  if @own_bins_line is some(earlier) {
+    fail line.problem("own bins is already set on line {earlier}")
+  }
+
+  @own_bins_line = line.number
 }
 
 fn Reader.start_route(edit self, line: Line) {

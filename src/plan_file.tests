@@ -145,6 +145,22 @@ test "spread is refused as passes is" {
   expect refusal("bins 2\nspread 0") == "2: a run takes at least 1 bin"
 }
 
+test "own bins may be on any line, in any case and with a comment, and changes nothing else" {
+  var lines: List<Text> = ["bins 2", "route A", "odd 1 to 9 Elm St", "skip 3"]
+  at = each(0..=4)
+  lines.insert(at, "")
+  plain = parse(lines.join("\n"))
+  lines[at] = each("own bins", "  OWN\tBins", "own bins #note", "own bins # 116 a day")
+  expect not plain.own_bins
+  expect parse(lines.join("\n")) == PlanFile { ..plain, own_bins: true }
+}
+
+test "a second own bins is refused, as is any other line that begins with own" {
+  expect refusal("own bins\nbins 2\nroute A\nOwn Bins") == "4: own bins is already set on line 1"
+  rest = each("", " # bins", " bin", " trays", " bins 2", " bins bins", " bins#note", " bins #5")
+  expect refusal("bins 2\nOwn{rest}\nroute A") == `2: expected "own bins"`
+}
+
 test "a mistake in a route is refused" {
   expect refusal("walk 1").starts_with("1: a line begins with bins, reserve,")
   expect refusal("route") == `1: expected "route NAME"`

@@ -90,7 +90,7 @@ data Setup {
   seed: Int,
 }
 
-fn Office.new(setup: Setup) -> Office {
+fn Office.new(setup: Setup, own_bins: Bool = false) -> Office {
   town = towns.town_of([setup.first] + setup.others)
   bin_count = max(setup.free_count + setup.reserved.size, 4)
   free_bins = List
@@ -99,6 +99,7 @@ fn Office.new(setup: Setup) -> Office {
   max_passes = town.least_passes(free_bins.size) + setup.spare_passes
   var machine = "bins {bin_count}\npasses {max_passes}\nspread {setup.spread}\n"
   var stop_of = Map<Text, Int>()
+  if own_bins { machine.add("own bins\n") }
   for bin in setup.reserved { machine.add("reserve {bin}\n") }
   for at, stop in town.stops {
     for address in stop.addresses { stop_of[address] = at }
@@ -201,7 +202,7 @@ test "following the written instructions sorts any mail, in the fewest passes" (
   setup: Setup,
   picks: List<u16>,
 ) {
-  office = Office(setup)
+  office = Office(setup, own_bins: each(false, true))
   office.expect_sorted(picks)
 
   Office { town, free_bins, max_passes, written, stop_of, run_of } = office
@@ -352,7 +353,8 @@ fn squeezed(text: Str) -> Text { text.words().list().join(" ") }
 test "the labels and the list of trays say what each bin holds, and shared bins are announced" (
   setup: Setup,
 ) {
-  office = Office(if each(false, true) { setup.crowded() } else { setup })
+  office =
+    Office(if each(false, true) { setup.crowded() } else { setup }, own_bins: each(false, true))
   var labels = office.separate(office.town.addresses()).map(pile => {
     source = "Separation {pile.separation}, bin {pile.bin}"
     "{source} Mail for {pile.runs} Feed into {pile.destination}. Not for delivery."
@@ -404,4 +406,22 @@ test "the instructions name the reserved bins, and say when mail has to be separ
   expect lines.any(line => line.starts_with("First separate the mail into its {run_count} runs,"))
     == (run_count > 1)
   expect not lines.any(line => line.contains("addresses.csv"))
+}
+
+// True if some bin of a last pass gets mail for two routes.
+fn Office.shares_a_bin(self) -> Bool {
+  for index, section in @sections() {
+    passes = operate(@written, section, @addresses_of(index + 1), @free_bins)
+    if @fill_trays(passes[passes.size - 1]).any(tray => not tray.starts_bin) { return true }
+  }
+
+  false
+}
+
+test "own bins leaves no bin shared, and changes the files only if one was" (setup: Setup) {
+  chosen = if each(false, true) { setup.crowded() } else { setup }
+  (own, plain) = (Office(chosen, own_bins: true), Office(chosen))
+  expect not own.shares_a_bin()
+  expect not contents(own.written, "instructions.txt").contains("is shared")
+  expect (own.written != plain.written) == plain.shares_a_bin()
 }

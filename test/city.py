@@ -2,9 +2,11 @@
 """Plans a city with the built program, and sorts its test decks by the written instructions.
 
 The number of routes may be given as an argument. Each has 500 addresses. With 3 passes the city
-has 2 runs, and with 2 passes it has more runs than the machine has bins.
+has 2 runs, and with 2 passes it has more runs than the machine has bins. Each is also planned with
+own bins.
 """
 import csv
+import itertools
 import os
 import re
 import subprocess
@@ -15,10 +17,12 @@ route_count = int(sys.argv[1]) if len(sys.argv) > 1 else 440
 reserved = {1, 2, 30, 64}
 lines = ["bins 64", "reserve " + " ".join(map(str, reserved)), "spread 20"]
 delivery_order = []
+route_of = {}
 for route in range(route_count):
     lines.append(f"route {route}")
     for block in range(5):
         street = f"Street {route}-{block}"
+        route_of[street] = route
         lines += [f"odd 1 to 99 {street}", "skip 13", "add 7A after 7", f"even 100 to 2 {street}"]
         houses = [1, 3, 5, 7, "7A", 9, 11, *range(15, 100, 2), *range(100, 0, -2)]
         delivery_order += [(street, str(house)) for house in houses]
@@ -63,10 +67,15 @@ def addresses_in_place(cards):
     return [(card[0], card[1]) for card in cards]
 
 
-for passes in 3, 2:
-    folder = f"out-{passes}"
+def shares_a_bin(folder, run, deck):
+    last_table = re.findall(r"Load the table (.*)", run)[-1]
+    return any(len({route_of[card[0]] for card in cards}) > 1 for cards in feed(folder, last_table, deck).values())
+
+
+for passes, own_bins in itertools.product([3, 2], ["", "own bins"]):
+    folder = f"out-{passes}-{bool(own_bins)}"
     with open("city.plan", "w") as plan:
-        plan.write("\n".join([f"passes {passes}", *lines]))
+        plan.write("\n".join([f"passes {passes}", own_bins, *lines]))
     subprocess.run([os.environ["PROGRAM"], "write", "city.plan", folder], check=True, stdout=subprocess.DEVNULL)
     with open(f"{folder}/instructions.txt") as file:
         opening, *runs = file.read().split("\nRUN ")
@@ -75,6 +84,8 @@ for passes in 3, 2:
     for run in runs:
         deck = rows(folder, re.search(r"feed (\S+\.csv)", run)[1])
         delivered += addresses_in_place(sort_run(folder, run, deck))
+        assert shares_a_bin(folder, run, deck) == ("is shared" in run)
+        assert not (own_bins and "is shared" in run)
     assert delivered == delivery_order
 
     if len(runs) > 1:

@@ -32,6 +32,13 @@ pub spec fn Machine.capacity(self, passes: Int) -> Int {
   (@bin_count - @reserved.size).power(passes)
 }
 
+// True if these are the fewest passes that can order this many stops.
+pub spec fn Machine.requires(self, passes: Int, stop_count: Int) -> Bool {
+  passes >= 1
+    and stop_count <= @capacity(passes)
+    and (passes == 1 or stop_count > @capacity(passes - 1))
+}
+
 pub fn Machine.new(
   bin_count: Int,
   reserved: [Int],
@@ -102,6 +109,8 @@ pub fn Machine.passes_for(self, stop_count: Int) -> Int {
 
 // Returns how many stops a bin of the last pass holds, in a run of this many stops.
 pub fn Machine.stops_per_bin(self, stop_count: Int) -> Int {
+  claim result == @capacity(@passes_for(stop_count) - 1)
+
   @free_count().pow(@passes_for(stop_count) - 1)
 }
 

@@ -55,6 +55,25 @@ pub spec fn uses_only_free_bins(passes: [Pass], machine: Machine) -> Bool {
   }
 }
 
+// How many bins the routes take, if each begins a new one.
+pub spec fn bins_filled(route_sizes: [Size], per_bin: Int) -> Int {
+  route_sizes.sum(size => bins_for(size, per_bin))
+}
+
+pub spec fn bins_for(stop_count: Int, per_bin: Int) -> Int {
+  if per_bin < 1 { 0 } else { (stop_count + per_bin - 1) / per_bin }
+}
+
+// True if there are enough bins for each route to have its own, in the passes that the stops
+// require.
+pub spec fn has_bins_for_each(machine: Machine, route_sizes: [Size]) -> Bool {
+  every count: Int {
+    if machine.requires(count, route_sizes.sum()) {
+      bins_filled(route_sizes, machine.capacity(count - 1)) <= machine.free_count()
+    }
+  }
+}
+
 // Returns the passes for a run whose routes have these numbers of stops.
 pub fn assign_bins(machine: Machine, route_sizes: [Size]) -> List<Pass> {
   require route_sizes.sum() >= 1

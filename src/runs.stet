@@ -5,6 +5,8 @@ import ./problem { Problem }
 import ./routes { Route }
 import ./stretches { Stop }
 
+part proofs/runs
+
 // A pass knows a stop by its index among the stops of these routes, taken in order.
 pub data Run { routes: List<Route>, passes: List<Pass> }
 
@@ -25,6 +27,36 @@ pub spec fn Run.is_sound(self, machine: Machine) -> Bool {
     and passes.are_well_formed(@passes, stops_in(@routes))
     and 1 <= @passes.size <= machine.max_passes
     and (@passes.size == 1 or stops_in(@routes) > machine.capacity(@passes.size - 1))
+}
+
+// True if one run can take routes of these sizes.
+pub spec fn has_room(machine: Machine, sizes: [Size], own_bins: Bool) -> Bool {
+  sizes.sum() <= machine.capacity(machine.max_passes)
+    and (not own_bins or passes.has_bins_for_each(machine, sizes))
+}
+
+// True if a run that begins with route `start` has room for `count` routes, and for no more.
+pub spec fn is_most(
+  count: Int,
+  machine: Machine,
+  sizes: [Size],
+  start: Int,
+  own_bins: Bool,
+) -> Bool {
+  0 <= start < start + count <= sizes.size
+    and has_room(machine, sizes[start..start + count], own_bins)
+    and every end in start + count + 1..=sizes.size {
+      not has_room(machine, sizes[start..end], own_bins)
+    }
+}
+
+pub spec fn routes_in(runs: [Run]) -> Int { runs.sum(run => run.routes.size) }
+
+// True if each run in turn takes as many of the routes of these sizes as it has room for.
+pub spec fn are_full(runs: [Run], machine: Machine, sizes: [Size], own_bins: Bool) -> Bool {
+  every at, run in runs {
+    is_most(run.routes.size, machine, sizes, routes_in(runs[..at]), own_bins)
+  }
 }
 
 // The run's stops, in delivery order.
@@ -91,16 +123,20 @@ pub fn make_runs(machine: Machine, routes: [Route], own_bins: Bool) -> List<Run>
     every run in result { run.is_sound(machine) }
   }
 
+  claim if succeeds { are_full(result, machine, sizes_of(routes), own_bins) }
+
   for route in routes {
     if not machine.fits(route.stops.size) { fail too_long(machine, route) }
   }
 
-  sizes: List<Size> = routes.map(route => route.stops.size)
+  sizes = sizes_of(routes)
   var runs = List<Run>(), start = 0
   while start < routes.size {
     invariant 0 <= start <= routes.size and runs.flat_map(run => run.routes) == routes[..start]
+    invariant start == routes_in(runs) and are_full(runs, machine, sizes, own_bins)
 
     end = start + count_fitting(machine, sizes[start..], own_bins)
+    prove is_most(end - start, machine, sizes, start, own_bins)
     runs.push(run_of(machine, routes[start..end]))
     start = end
   }
@@ -113,18 +149,35 @@ pub fn make_runs(machine: Machine, routes: [Route], own_bins: Bool) -> List<Run>
 // A run is never given an extra pass for the sake of own bins. But more stops may require one, and
 // its bins then hold more, so the search goes on past a route that finds no bins left.
 fn count_fitting(machine: Machine, sizes: [Size], own_bins: Bool) -> Int {
+  proved require every size in sizes { 1 <= size <= machine.capacity(machine.max_passes) }
+  proved require sizes.size >= 1
+  claim 1 <= result <= sizes.size and has_room(machine, sizes[..result], own_bins)
+  claim every more in result + 1..=sizes.size { not has_room(machine, sizes[..more], own_bins) }
+
   var count = 0, stop_count = 0, per_bin = 1, filled = 0
   for at, size in sizes {
+    invariant stop_count == sizes[..at].sum() and per_bin >= 1
+    invariant not own_bins or filled == passes.bins_filled(sizes[..at], per_bin)
+    invariant 0 <= count <= at
+      and (at == 0 or (count >= 1 and has_room(machine, sizes[..count], own_bins)))
+    invariant every more in count + 1..=at { not has_room(machine, sizes[..more], own_bins) }
+
     stop_count += size
-    if not machine.fits(stop_count) { break }
+
+    // With own bins each route takes one, however much a bin holds.
+    if not machine.fits(stop_count) or (own_bins and at >= machine.free_count()) {
+      proof no_room_for_more(machine, sizes, at + 1, own_bins)
+      break
+    }
+
     if own_bins {
-      if at >= machine.free_count() { break }  // Each route takes a bin, however much that holds.
       if machine.stops_per_bin(stop_count) != per_bin {
         per_bin = machine.stops_per_bin(stop_count)
-        filled = sizes[..at].sum(earlier => Int(earlier).ceil_div(per_bin))
+        filled = count_bins(sizes[..at], per_bin)
       }
 
-      filled += Int(size).ceil_div(per_bin)
+      filled += count_bins([size], per_bin)
+      proof passes.counts_own_bins(machine, sizes[..at + 1], machine.passes_for(stop_count))
       if filled > machine.free_count() { continue }
     }
 
@@ -134,11 +187,20 @@ fn count_fitting(machine: Machine, sizes: [Size], own_bins: Bool) -> Int {
   count
 }
 
+fn count_bins(sizes: [Size], per_bin: Int) -> Int {
+  proved require per_bin >= 1
+  claim result == passes.bins_filled(sizes, per_bin)
+
+  sizes.sum(size => Int(size).ceil_div(per_bin))
+}
+
+fn sizes_of(routes: [Route]) -> List<Size> { routes.map(route => route.stops.size) }
+
 fn run_of(machine: Machine, take routes: List<Route>) -> Run {
   proved require routes.size >= 1, stops_in(routes) <= machine.capacity(machine.max_passes)
   claim result.routes == old routes and result.is_sound(machine)
 
-  assigned = passes.assign_bins(machine, routes.map(route => route.stops.size))
+  assigned = passes.assign_bins(machine, sizes_of(routes))
   proof power_grows_with_exponent(machine.free_count(), machine.max_passes, assigned.size - 1)
   Run { routes, passes: assigned }
 }

@@ -6,7 +6,7 @@
 // arrive, so each later pass keeps the work of those before it.
 import ./machine { Machine, is_rising }
 
-part proofs/passes
+part proofs/passes, proofs/own_bins
 
 pub data Pass {
   bin_of_stop: List<Int>,
@@ -74,20 +74,44 @@ pub spec fn has_bins_for_each(machine: Machine, route_sizes: [Size]) -> Bool {
   }
 }
 
+// True if no stop has the same bin as a stop of a later route.
+pub spec fn parts_routes(bin_of_stop: [Int], route_sizes: [Size]) -> Bool {
+  every route in 0..route_sizes.size {
+    every b in 0..bin_of_stop.size {
+      every a in 0..b {
+        if a < route_sizes[..route].sum() <= b { bin_of_stop[a] != bin_of_stop[b] }
+      }
+    }
+  }
+}
+
 // Returns the passes for a run whose routes have these numbers of stops.
 pub fn assign_bins(machine: Machine, route_sizes: [Size]) -> List<Pass> {
-  require route_sizes.sum() >= 1
+  require route_sizes.sum() >= 1, every size in route_sizes { size >= 1 }
   claim sorts_any_deck(result, route_sizes.sum())
   claim uses_only_free_bins(result, machine)
   claim result.size >= 1 and are_well_formed(result, route_sizes.sum())
   claim result.size == 1 or route_sizes.sum() > machine.capacity(result.size - 1)
+  claim parts_routes(result[result.size - 1].bin_of_stop, route_sizes)
+    == has_bins_for_each(machine, route_sizes)
 
   stop_count = route_sizes.sum(size => Int(size))
   pass_count = machine.passes_for(stop_count)
   bins = machine.free_bins(min(machine.free_count(), stop_count))
-  positions = place_stops(route_sizes, bins.size, bins.size.pow(pass_count - 1))
+  per_bin = bins.size.pow(pass_count - 1)
+  positions = place_stops(route_sizes, bins.size, per_bin)
   passes = passes_by_digit(positions, bins, pass_count)
   proof orders_any_deck(passes, stop_count)
+  proof counts_own_bins(machine, route_sizes, pass_count)
+  proof parts_at_each_start(
+    passes[pass_count - 1].bin_of_stop,
+    positions,
+    bins,
+    route_sizes,
+    per_bin,
+  )
+  proof one_bin_for_each_stop(route_sizes)
+  prove per_bin == machine.capacity(pass_count - 1)
   passes
 }
 
@@ -95,22 +119,43 @@ pub fn assign_bins(machine: Machine, route_sizes: [Size]) -> List<Pass> {
 // row, and a route skips ahead to the start of a bin if there are enough positions to spare.
 fn place_stops(route_sizes: [Size], bin_count: Int, per_bin: Int) -> List<Int> {
   require per_bin >= 1, route_sizes.sum() <= bin_count * per_bin
+  proved require every size in route_sizes { size >= 1 }
   claim result.size == route_sizes.sum() and is_rising(result)
   claim every position in result { 0 <= position < bin_count * per_bin }
+  claim start_new_bins(result, route_sizes, per_bin)
+    == (bins_filled(route_sizes, per_bin) <= bin_count)
 
   spare = bin_count * per_bin - route_sizes.sum(size => Int(size))
   var positions = List<Int>(), skipped = 0
   for at, size in route_sizes {
     invariant 0 <= skipped <= spare and positions.size == route_sizes[..at].sum()
     invariant every position in positions { 0 <= position < positions.size + skipped }
+    invariant (positions.last() else -1) + 1 == positions.size + skipped
+    invariant bins_filled(route_sizes, per_bin) > bin_count
+      or start_new_bins(positions, route_sizes[..at], per_bin)
+    invariant if start_new_bins(positions, route_sizes[..at], per_bin) {
+      bins_for(positions.size + skipped, per_bin) == bins_filled(route_sizes[..at], per_bin)
+    }
 
+    spec earlier = positions
+    spec next = positions.size + skipped
     gap = (per_bin - (positions.size + skipped) % per_bin) % per_bin
+    proof gap_ends_bin(next, gap, size, per_bin)
+    proof bins_hold_stops(route_sizes[at..], per_bin)
+    prove bins_filled(route_sizes, per_bin)
+      == bins_filled(route_sizes[..at], per_bin) + bins_filled(route_sizes[at..], per_bin)
+    prove route_sizes.sum() == route_sizes[..at].sum() + route_sizes[at..].sum()
+    prove bins_filled(route_sizes, per_bin) > bin_count or skipped + gap <= spare
     if skipped + gap <= spare { skipped += gap }
     for done in 0..size {
       invariant positions.size == route_sizes[..at].sum() + done and is_rising(positions)
+      invariant positions[..earlier.size] == earlier
+      invariant every stop in earlier.size..positions.size { positions[stop] == stop + skipped }
 
       positions.push(positions.size + skipped)
     }
+
+    proof one_more_start(earlier, positions, route_sizes, at, per_bin)
   }
 
   positions
@@ -129,6 +174,12 @@ fn passes_by_digit(positions: [Int], bins: [Int], pass_count: Int) -> List<Pass>
     every a in 0..b { comes_out_first(result, a, b) }
   }
 
+  claim if result.last() is some(last) {
+    every stop, position in positions {
+      bins.get(position / bins.size.power(pass_count - 1)) == last.bin_of_stop[stop]
+    }
+  }
+
   var passes = List<Pass>(), unsorted = copy positions
   for done in 0..pass_count {
     invariant passes.size == done and unsorted.size == positions.size
@@ -136,9 +187,24 @@ fn passes_by_digit(positions: [Int], bins: [Int], pass_count: Int) -> List<Pass>
     // The digits that are left run out with the passes, which then order every two stops alone.
     invariant every rest in unsorted { 0 <= rest < bins.size.power(pass_count - done) }
     invariant is_ordered_by(unsorted, passes)
+    invariant every stop, position in positions {
+      unsorted[stop] == position / bins.size.power(done)
+    }
+
+    invariant if done == pass_count and passes.last() is some(last) {
+      every stop, position in positions {
+        bins.get(position / bins.size.power(pass_count - 1)) == last.bin_of_stop[stop]
+      }
+    }
 
     pass = pass_on_lowest_digit(unsorted, bins)
     higher = unsorted.map(rest => rest / bins.size)
+    prove every stop, position in positions {
+      higher[stop] == position / bins.size.power(done + 1)
+    } by {
+      drops_a_digit(position, bins.size, done)
+    }
+
     passes.push(pass)
     unsorted = higher
   }

@@ -31,15 +31,18 @@ pub fn Plan.from_text(text: Str) -> Plan {
 }
 
 // True if the plan has the file's machine, and its routes in order, each with all of the addresses
-// that it describes and no others.
+// that it describes and no others, and with bins of its own if the file asks for that.
 spec fn Plan.follows(self, file: PlanFile) -> Bool {
-  @machine == file.machine and @routes().size == file.routes.size and every at, route in @routes() {
-    route.name == file.routes[at].name and every street: Text {
-      every house: Text {
-        route.serves(street, house) == file.routes[at].describes(street, house)
+  @machine == file.machine
+    and (not file.own_bins or every run in @runs { run.has_own_bins() })
+    and @routes().size == file.routes.size
+    and every at, route in @routes() {
+      route.name == file.routes[at].name and every street: Text {
+        every house: Text {
+          route.serves(street, house) == file.routes[at].describes(street, house)
+        }
       }
     }
-  }
 }
 
 spec fn can_be_planned(wanted: [Route], machine: Machine) -> Bool {
@@ -54,6 +57,7 @@ fn Plan.of(file: PlanFile) -> Plan {
   }
 
   // Routes that can be expanded are refused only for an overlap, or if one is too long for a run.
+  // Own bins have no part in that.
   claim if every description in file.routes { description.expand() returns _ } {
     succeeds == can_be_planned(file.routes.map(description => description.expand()), file.machine)
   }

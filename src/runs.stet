@@ -29,6 +29,11 @@ pub spec fn Run.is_sound(self, machine: Machine) -> Bool {
     and (@passes.size == 1 or stops_in(@routes) > machine.capacity(@passes.size - 1))
 }
 
+// True if no bin of the last pass has stops of two routes.
+pub spec fn Run.has_own_bins(self) -> Bool {
+  @passes.last() is some(last) and passes.parts_routes(last.bin_of_stop, sizes_of(@routes))
+}
+
 // True if one run can take routes of these sizes.
 pub spec fn has_room(machine: Machine, sizes: [Size], own_bins: Bool) -> Bool {
   sizes.sum() <= machine.capacity(machine.max_passes)
@@ -124,6 +129,9 @@ pub fn make_runs(machine: Machine, routes: [Route], own_bins: Bool) -> List<Run>
   }
 
   claim if succeeds { are_full(result, machine, sizes_of(routes), own_bins) }
+  claim if succeeds and own_bins {
+    every run in result { run.has_own_bins() }
+  }
 
   for route in routes {
     if not machine.fits(route.stops.size) { fail too_long(machine, route) }
@@ -134,9 +142,11 @@ pub fn make_runs(machine: Machine, routes: [Route], own_bins: Bool) -> List<Run>
   while start < routes.size {
     invariant 0 <= start <= routes.size and runs.flat_map(run => run.routes) == routes[..start]
     invariant start == routes_in(runs) and are_full(runs, machine, sizes, own_bins)
+    invariant not own_bins or every run in runs { run.has_own_bins() }
 
     end = start + count_fitting(machine, sizes[start..], own_bins)
     prove is_most(end - start, machine, sizes, start, own_bins)
+    prove sizes_of(routes[start..end]) == sizes[start..end]
     runs.push(run_of(machine, routes[start..end]))
     start = end
   }
@@ -194,11 +204,12 @@ fn count_bins(sizes: [Size], per_bin: Int) -> Int {
   sizes.sum(size => Int(size).ceil_div(per_bin))
 }
 
-fn sizes_of(routes: [Route]) -> List<Size> { routes.map(route => route.stops.size) }
+pub fn sizes_of(routes: [Route]) -> List<Size> { routes.map(route => route.stops.size) }
 
 fn run_of(machine: Machine, take routes: List<Route>) -> Run {
   proved require routes.size >= 1, stops_in(routes) <= machine.capacity(machine.max_passes)
   claim result.routes == old routes and result.is_sound(machine)
+  claim result.has_own_bins() == passes.has_bins_for_each(machine, sizes_of(result.routes))
 
   assigned = passes.assign_bins(machine, sizes_of(routes))
   proof power_grows_with_exponent(machine.free_count(), machine.max_passes, assigned.size - 1)

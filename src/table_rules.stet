@@ -90,6 +90,36 @@ pub proof fn tables_use_only_free_bins(plan: Plan, run: Run, pass: Pass) {
   counts_stops(run.routes)
 }
 
+// If a run has own bins, its last table never sends letters for two routes to one bin.
+pub proof fn last_table_parts_routes(
+  plan: Plan,
+  run: Run,
+  i: Int,
+  j: Int,
+  a: Letter,
+  b: Letter,
+  bin: Int,
+) {
+  require plan.runs.has(run), run.has_own_bins(), 0 <= i < j < run.routes.size
+  require run.routes[i].serves(a.street, a.house), run.routes[j].serves(b.street, b.house)
+  claim if run.deliveries() returns deliveries and run.passes.last() is some(last) {
+    not (sends(table_of(deliveries, last), a, bin) and sends(table_of(deliveries, last), b, bin))
+  }
+
+  stops_are_apart(plan, run)
+  counts_stops(run.routes)
+  is_before_route(run.routes, i, j, a)
+  is_from_route_on(run.routes, j, b)
+  if run.deliveries() returns deliveries and run.passes.last() is some(last) {
+    spec rows = table_of(deliveries, last)
+    prove goes_by_stop(rows, last, run.stops())
+    prove runs.sizes_of(run.routes)[..j].sum() == runs.stops_in(run.routes[..j])
+    prove last.bin_of_stop[stop_of(a, run.stops())] != last.bin_of_stop[stop_of(b, run.stops())]
+    prove if sends(rows, a, bin) { last.bin_of_stop[stop_of(a, run.stops())] == bin }
+    prove if sends(rows, b, bin) { last.bin_of_stop[stop_of(b, run.stops())] == bin }
+  }
+}
+
 // The bin that a run's stop is dealt to.
 pub spec fn dealt(bins: [Int], index: Int) -> Int {
   if bins.size == 0 { 0 } else { bins[index.floor_mod(bins.size)] }

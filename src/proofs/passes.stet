@@ -74,34 +74,3 @@ proof fn orders_any_deck(passes: [Pass], stop_count: Int) {
     passes_keep_order(deck, passes, stop_count)
   }
 }
-
-// Only one number of passes is the fewest, so that one settles whether each route can have bins.
-pub proof fn counts_own_bins(machine: Machine, route_sizes: [Size], count: Int) {
-  require machine.requires(count, route_sizes.sum())
-  claim has_bins_for_each(machine, route_sizes)
-    == (bins_filled(route_sizes, machine.capacity(count - 1)) <= machine.free_count())
-
-  prove every other: Int {
-    if machine.requires(other, route_sizes.sum()) { other == count }
-  } by {
-    power_grows_with_exponent(machine.free_count(), min(other, count - 1), count - 1)
-    power_grows_with_exponent(machine.free_count(), min(count, other - 1), other - 1)
-  }
-}
-
-proof fn each_route_takes_a_bin(route_sizes: [Size], per_bin: Int) {
-  require per_bin >= 1, every size in route_sizes { size >= 1 }
-  claim bins_filled(route_sizes, per_bin) >= route_sizes.size
-}
-
-pub proof fn too_many_routes(machine: Machine, route_sizes: [Size], limit: Int) {
-  require route_sizes.size > machine.free_count(), every size in route_sizes { size >= 1 }
-  require limit >= 1
-  claim route_sizes.sum() > machine.capacity(limit) or not has_bins_for_each(machine, route_sizes)
-
-  if machine.requires(limit, route_sizes.sum()) {
-    each_route_takes_a_bin(route_sizes, machine.capacity(limit - 1))
-  } else if limit > 1 {
-    too_many_routes(machine, route_sizes, limit - 1)
-  }
-}

@@ -53,7 +53,21 @@ spec fn can_be_planned(wanted: [Route], machine: Machine) -> Bool {
 fn Plan.of(file: PlanFile) -> Plan {
   claim if succeeds { result.follows(file) }
   claim if succeeds {
+    every description in file.routes { description.expand() returns _ }
+  }
+
+  claim if succeeds {
     result.routes() == file.routes.map(description => description.expand())
+  }
+
+  // The runs follow from the routes, and the separations from the runs.
+  claim if succeeds {
+    runs.are_full(result.runs, file.machine, runs.sizes_of(result.routes()), file.own_bins)
+      and every run in result.runs { run.is_planned(file.machine) }
+  }
+
+  claim if succeeds {
+    result.scheme == Scheme(file.machine, result.runs.map(run => run.stop_count()))
   }
 
   // Routes that can be expanded are refused only for an overlap, or if one is too long for a run.
@@ -69,6 +83,26 @@ fn Plan.of(file: PlanFile) -> Plan {
   all_runs = runs.make_runs(file.machine, expanded, file.own_bins)
   scheme = Scheme(file.machine, all_runs.map(run => run.stop_count()))
   Plan { machine: file.machine, runs: all_runs, scheme }
+}
+
+// Adding own bins never gets a good plan refused. If no bin was shared, it gives the very same
+// plan, and so the same summary and files.
+pub proof fn own_bins_do_no_harm(file: PlanFile) {
+  require not file.own_bins
+
+  spec asking = PlanFile { ..file, own_bins: true }
+  claim if Plan.of(file) returns _ { not (Plan.of(asking) fails) }
+  claim if Plan.of(file) returns plain
+      and Plan.of(asking) returns own
+      and every run in plain.runs { run.has_own_bins() } {
+    own == plain
+  }
+
+  if Plan.of(file) returns plain
+      and Plan.of(asking) returns own
+      and every run in plain.runs { run.has_own_bins() } {
+    runs.same_runs(file.machine, plain.routes(), plain.runs, own.runs)
+  }
 }
 
 // This comes before expanding, so that a mistyped number is reported on its own line.

@@ -34,6 +34,14 @@ pub spec fn Run.has_own_bins(self) -> Bool {
   @passes.last() is some(last) and passes.parts_routes(last.bin_of_stop, sizes_of(@routes))
 }
 
+// A run's passes follow from its routes alone, and give them their own bins whenever there are
+// enough.
+pub spec fn Run.is_planned(self, machine: Machine) -> Bool {
+  passes.assign_bins(machine, sizes_of(@routes)) returns _
+    and @passes == passes.assign_bins(machine, sizes_of(@routes))
+    and @has_own_bins() == passes.has_bins_for_each(machine, sizes_of(@routes))
+}
+
 // True if one run can take routes of these sizes.
 pub spec fn has_room(machine: Machine, sizes: [Size], own_bins: Bool) -> Bool {
   sizes.sum() <= machine.capacity(machine.max_passes)
@@ -129,6 +137,10 @@ pub fn make_runs(machine: Machine, routes: [Route], own_bins: Bool) -> List<Run>
   }
 
   claim if succeeds { are_full(result, machine, sizes_of(routes), own_bins) }
+  claim if succeeds {
+    every run in result { run.is_planned(machine) }
+  }
+
   claim if succeeds and own_bins {
     every run in result { run.has_own_bins() }
   }
@@ -142,6 +154,7 @@ pub fn make_runs(machine: Machine, routes: [Route], own_bins: Bool) -> List<Run>
   while start < routes.size {
     invariant 0 <= start <= routes.size and runs.flat_map(run => run.routes) == routes[..start]
     invariant start == routes_in(runs) and are_full(runs, machine, sizes, own_bins)
+    invariant every run in runs { run.is_planned(machine) }
     invariant not own_bins or every run in runs { run.has_own_bins() }
 
     end = start + count_fitting(machine, sizes[start..], own_bins)
@@ -209,7 +222,7 @@ pub fn sizes_of(routes: [Route]) -> List<Size> { routes.map(route => route.stops
 fn run_of(machine: Machine, take routes: List<Route>) -> Run {
   proved require routes.size >= 1, stops_in(routes) <= machine.capacity(machine.max_passes)
   claim result.routes == old routes and result.is_sound(machine)
-  claim result.has_own_bins() == passes.has_bins_for_each(machine, sizes_of(result.routes))
+  claim result.is_planned(machine)
 
   assigned = passes.assign_bins(machine, sizes_of(routes))
   proof power_grows_with_exponent(machine.free_count(), machine.max_passes, assigned.size - 1)

@@ -15,3 +15,69 @@ proof fn no_room_for_more(machine: Machine, sizes: [Size], count: Int, own_bins:
     }
   }
 }
+
+// Asking for own bins changes no run, if each has them anyway.
+pub proof fn same_runs(machine: Machine, routes: [Route], plain: [Run], own: [Run]) {
+  require plain.flat_map(run => run.routes) == routes, own.flat_map(run => run.routes) == routes
+  require are_full(plain, machine, sizes_of(routes), false),
+    are_full(own, machine, sizes_of(routes), true)
+  require every run in plain { run.is_planned(machine) and run.has_own_bins() }
+  require every run in own { run.is_planned(machine) }
+  claim own == plain
+
+  spec count = min(plain.size, own.size)
+  same_first_runs(machine, routes, plain, own, count)
+  counts_routes(plain)
+  counts_routes(own)
+  prove own[..count] == plain[..count]
+  none_are_left(plain, machine, sizes_of(routes), false, count)
+  none_are_left(own, machine, sizes_of(routes), true, count)
+  prove own.size == plain.size
+}
+
+proof fn same_first_runs(machine: Machine, routes: [Route], plain: [Run], own: [Run], count: Int) {
+  require plain.flat_map(run => run.routes) == routes, own.flat_map(run => run.routes) == routes
+  require are_full(plain, machine, sizes_of(routes), false),
+    are_full(own, machine, sizes_of(routes), true)
+  require every run in plain { run.is_planned(machine) and run.has_own_bins() }
+  require every run in own { run.is_planned(machine) }
+  require 0 <= count <= min(plain.size, own.size)
+  claim own[..count] == plain[..count]
+
+  if count > 0 {
+    spec at = count - 1
+    spec start = routes_in(plain[..at])
+    spec end = start + plain[at].routes.size
+    same_first_runs(machine, routes, plain, own, at)
+    routes_of_run(plain, at)
+    routes_of_run(own, at)
+    prove is_most(plain[at].routes.size, machine, sizes_of(routes), start, false)
+    prove is_most(own[at].routes.size, machine, sizes_of(routes), start, true)
+    prove sizes_of(plain[at].routes) == sizes_of(routes)[start..end]
+    prove has_room(machine, sizes_of(routes)[start..end], true)
+    prove own[at].routes == plain[at].routes
+    prove own[at] == plain[at]
+  }
+}
+
+proof fn none_are_left(runs: [Run], machine: Machine, sizes: [Size], own_bins: Bool, count: Int) {
+  require are_full(runs, machine, sizes, own_bins), 0 <= count <= runs.size
+  claim count == runs.size or routes_in(runs[..count]) < sizes.size
+}
+
+proof fn counts_routes(runs: [Run]) {
+  claim runs.flat_map(run => run.routes).size == routes_in(runs)
+}
+
+proof fn routes_of_run(runs: [Run], at: Int) {
+  require 0 <= at < runs.size
+
+  spec start = routes_in(runs[..at])
+  claim runs.flat_map(run => run.routes)[start..start + runs[at].routes.size] == runs[at].routes
+
+  counts_routes(runs[..at])
+  prove runs.flat_map(run => run.routes)
+    == runs[..at].flat_map(run => run.routes)
+      + runs[at].routes
+      + runs[at + 1..].flat_map(run => run.routes)
+}

@@ -152,14 +152,9 @@ pub fn make_runs(machine: Machine, routes: [Route], own_bins: Bool) -> List<Run>
   sizes = sizes_of(routes)
   var runs = List<Run>(), start = 0
   while start < routes.size {
-    invariant 0 <= start <= routes.size and runs.flat_map(run => run.routes) == routes[..start]
     invariant start == routes_in(runs) and are_full(runs, machine, sizes, own_bins)
-    invariant every run in runs { run.is_planned(machine) }
-    invariant not own_bins or every run in runs { run.has_own_bins() }
 
     end = start + count_fitting(machine, sizes[start..], own_bins)
-    prove is_most(end - start, machine, sizes, start, own_bins)
-    prove sizes_of(routes[start..end]) == sizes[start..end]
     runs.push(run_of(machine, routes[start..end]))
     start = end
   }
@@ -183,6 +178,8 @@ fn count_fitting(machine: Machine, sizes: [Size], own_bins: Bool) -> Int {
     invariant not own_bins or filled == passes.bins_filled(sizes[..at], per_bin)
     invariant 0 <= count <= at
       and (at == 0 or (count >= 1 and has_room(machine, sizes[..count], own_bins)))
+
+    // So `count` is the best so far, since every longer run has been tried.
     invariant every more in count + 1..=at { not has_room(machine, sizes[..more], own_bins) }
 
     stop_count += size

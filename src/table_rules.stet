@@ -114,9 +114,6 @@ pub proof fn last_table_parts_routes(
     spec rows = table_of(deliveries, last)
     prove goes_by_stop(rows, last, run.stops())
     prove runs.sizes_of(run.routes)[..j].sum() == runs.stops_in(run.routes[..j])
-    prove last.bin_of_stop[stop_of(a, run.stops())] != last.bin_of_stop[stop_of(b, run.stops())]
-    prove if sends(rows, a, bin) { last.bin_of_stop[stop_of(a, run.stops())] == bin }
-    prove if sends(rows, b, bin) { last.bin_of_stop[stop_of(b, run.stops())] == bin }
   }
 }
 

@@ -57,8 +57,6 @@ proof fn one_more_start(
   claim start_new_bins(positions, route_sizes[..at + 1], per_bin)
     == (start_new_bins(earlier, route_sizes[..at], per_bin)
       and starts_bin(positions, earlier.size, per_bin))
-
-  prove every route in 0..at { route_sizes[..route].sum() < earlier.size }
 }
 
 // Skipping the gap leads to the start of a bin, and a route that begins there fills whole bins.
@@ -98,8 +96,4 @@ proof fn parts_at_each_start(
   }
 
   claim parts_routes(bin_of_stop, route_sizes) == start_new_bins(positions, route_sizes, per_bin)
-
-  prove every b in 0..positions.size {
-    every a in 0..=b { positions[a] / per_bin <= positions[b] / per_bin }
-  }
 }

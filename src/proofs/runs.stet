@@ -9,7 +9,6 @@ proof fn no_room_for_more(machine: Machine, sizes: [Size], count: Int, own_bins:
   claim every more in count..=sizes.size { not has_room(machine, sizes[..more], own_bins) }
 
   prove every more in count..=sizes.size { not has_room(machine, sizes[..more], own_bins) } by {
-    prove sizes[..more].sum() >= sizes[..count].sum()
     if own_bins and count > machine.free_count() {
       passes.too_many_routes(machine, sizes[..more], machine.max_passes)
     }
@@ -29,10 +28,8 @@ pub proof fn same_runs(machine: Machine, routes: [Route], plain: [Run], own: [Ru
   same_first_runs(machine, routes, plain, own, count)
   counts_routes(plain)
   counts_routes(own)
-  prove own[..count] == plain[..count]
   none_are_left(plain, machine, sizes_of(routes), false, count)
   none_are_left(own, machine, sizes_of(routes), true, count)
-  prove own.size == plain.size
 }
 
 proof fn same_first_runs(machine: Machine, routes: [Route], plain: [Run], own: [Run], count: Int) {
@@ -50,13 +47,7 @@ proof fn same_first_runs(machine: Machine, routes: [Route], plain: [Run], own: [
     spec end = start + plain[at].routes.size
     same_first_runs(machine, routes, plain, own, at)
     routes_of_run(plain, at)
-    routes_of_run(own, at)
-    prove is_most(plain[at].routes.size, machine, sizes_of(routes), start, false)
-    prove is_most(own[at].routes.size, machine, sizes_of(routes), start, true)
     prove sizes_of(plain[at].routes) == sizes_of(routes)[start..end]
-    prove has_room(machine, sizes_of(routes)[start..end], true)
-    prove own[at].routes == plain[at].routes
-    prove own[at] == plain[at]
   }
 }
 
@@ -76,8 +67,4 @@ proof fn routes_of_run(runs: [Run], at: Int) {
   claim runs.flat_map(run => run.routes)[start..start + runs[at].routes.size] == runs[at].routes
 
   counts_routes(runs[..at])
-  prove runs.flat_map(run => run.routes)
-    == runs[..at].flat_map(run => run.routes)
-      + runs[at].routes
-      + runs[at + 1..].flat_map(run => run.routes)
 }

@@ -142,11 +142,7 @@ proof fn is_before_route(all_routes: [Route], i: Int, j: Int, letter: Letter) {
     <= stop_of(letter, all_routes.flat_map(route => route.stops))
     < runs.stops_in(all_routes[..j])
 
-  spec earlier = all_routes[..j].flat_map(route => route.stops)
   counts_stops(all_routes[..j])
-  prove all_routes.flat_map(route => route.stops)
-    == earlier + all_routes[j..].flat_map(route => route.stops)
-  prove stop_of(letter, earlier) >= 0
 }
 
 proof fn is_from_route_on(all_routes: [Route], j: Int, letter: Letter) {
@@ -154,10 +150,7 @@ proof fn is_from_route_on(all_routes: [Route], j: Int, letter: Letter) {
   require are_apart(all_routes.flat_map(route => route.stops))
   claim stop_of(letter, all_routes.flat_map(route => route.stops)) >= runs.stops_in(all_routes[..j])
 
-  spec earlier = all_routes[..j].flat_map(route => route.stops)
   spec later = all_routes[j..].flat_map(route => route.stops)
   counts_stops(all_routes[..j])
-  prove all_routes.flat_map(route => route.stops) == earlier + later
   prove stop_of(letter, later) >= 0
-  prove is_for(letter, (earlier + later)[earlier.size + stop_of(letter, later)])
 }

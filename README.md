@@ -114,7 +114,8 @@ Proved of the stops:
 - Any two houses that a `together` names end up at one stop, unless one of the two is skipped later.
 - Each exception, taken alone, leaves the other houses in order and sharing the stops that they did,
   and `add` gives each house a stop of its own, right beside its neighbor's.
-- Grouping into runs keeps every route whole and in order.
+- Grouping into runs keeps every route whole and in order, and each run takes as many routes as it has
+  room for.
 
 Proved of the tables:
 - Each pass of each run has a table, whose text gives every address the bin of its stop.
@@ -132,6 +133,12 @@ Proved of the separations:
   for one stop stay in the order they were fed.
 - With B free bins, no letter is fed to more than D separations if B^D is at least the number of runs.
 - No separation's table names a reserved bin, or one that the machine doesn't have.
+
+Proved of `own bins`:
+- With it, no table of a last pass sends letters for two routes to one bin.
+- It never turns a plan that's accepted into one that's refused.
+- If no bin of a last pass is shared without it, it gives the very same runs, passes and separations.
+  The summary and the files are written from those, and never see the line.
 
 Proved of refusals:
 - A machine is refused only if it has under two free bins, no passes or a `spread` of 0, or reserves
@@ -153,8 +160,9 @@ Only tested:
   numbered. These are compared with plain models of the rules.
 - The labels, the list of trays and the notices of shared bins, which are compared with what each
   bin holds once a generated town's mail has gone through. How they look on paper isn't tested.
-- The test decks, the summary, filling a run before starting the next, and starting each route in a
-  new bin when there's room.
+- The test decks and the summary.
+- That each route begins in the very next free bin and fills its bins in turn, and which routes start a
+  new bin when there's room for only some.
 - Saving: the folder is whole or absent after a crash or a disk failure, and no file is overwritten.
 
 Writing a plan of 2 million addresses in 572 runs took 2.5 seconds and 850 MB.

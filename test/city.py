@@ -7,6 +7,7 @@ own bins.
 """
 import csv
 import itertools
+import multiprocessing
 import os
 import re
 import subprocess
@@ -72,11 +73,11 @@ def shares_a_bin(folder, run, deck):
     return any(len({route_of[card[0]] for card in cards}) > 1 for cards in feed(folder, last_table, deck).values())
 
 
-for passes, own_bins in itertools.product([3, 2], ["", "own bins"]):
+def follow_plan(passes, own_bins):
     folder = f"out-{passes}-{bool(own_bins)}"
-    with open("city.plan", "w") as plan:
+    with open(f"{folder}.plan", "w") as plan:
         plan.write("\n".join([f"passes {passes}", own_bins, *lines]))
-    subprocess.run([os.environ["PROGRAM"], "write", "city.plan", folder], check=True, stdout=subprocess.DEVNULL)
+    subprocess.run([os.environ["PROGRAM"], "write", f"{folder}.plan", folder], check=True, stdout=subprocess.DEVNULL)
     with open(f"{folder}/instructions.txt") as file:
         opening, *runs = file.read().split("\nRUN ")
 
@@ -96,3 +97,8 @@ for passes, own_bins in itertools.product([3, 2], ["", "own bins"]):
 
         cards = [card for run in runs for card in sort_run(folder, run, fetch(separated, run))]
         assert addresses_in_place(cards) == delivery_order
+
+
+if __name__ == "__main__":
+    with multiprocessing.Pool(4) as pool:
+        pool.starmap(follow_plan, itertools.product([3, 2], ["", "own bins"]))

@@ -104,16 +104,21 @@ The proofs start once the plan has been read, and stop at the text of the machin
 assume that the program doesn't crash or run out of memory, and that Stet's libraries do what they
 claim.
 
+They also take each street and house as it was read. Deciding whether two spellings are the same is only
+tested. If one street is taken for two, an overlap can be missed. If two are taken for one, the second's
+name is in no table. REVIEWS.md has a case of each.
+
 Proved of the stops:
 - Each route has every address that its stretches describe, after `skip` and `add`, and no other.
-  No address is at two stops, so each belongs to exactly one.
+- Each of those addresses belongs to exactly one stop. A plan whose stretches overlap is refused.
 - A route's stops are those of its stretches, in the order they're written. Within a stretch, the
   houses that no exception moves are at different stops, in walking order.
 - An added house is before or after its neighbor, as asked, and houses that are put `together` share
   the first one's stop, unless a later exception moves one of them.
 - Any two houses that a `together` names end up at one stop, unless one of the two is skipped later.
-- Each exception, taken alone, leaves the other houses in order and sharing the stops that they did,
-  and `add` gives each house a stop of its own, right beside its neighbor's.
+- An exception doesn't change the order of the other houses, or which of them share a stop.
+- `add` gives each of its houses a new stop. These go in a row, right beside the neighbor's stop, though
+  a later exception may change that.
 - Grouping into runs keeps every route whole and in order, and each run takes as many routes as it has
   room for.
 
@@ -127,18 +132,20 @@ Proved of the tables:
   tell its stops apart.
 
 Proved of the separations:
-- Each has a table, whose text deals the stops of each of its runs to that run's bins in turn.
-- Any mix of the town's mail comes out of the separations' tables and the runs' in delivery order,
-  run after run, if each is fed from the planned bins. No letter is lost or repeated, and the letters
+- Each has a table, whose text sends each run's addresses to that run's bin. If a run has several
+  bins, its stops are dealt to them like cards.
+- After the separations and the runs, any mix of mail for the plan's addresses is in delivery order, run
+  after run, if the bins are emptied and fed as planned. No letter is lost or repeated, and the letters
   for one stop stay in the order they were fed.
-- With B free bins, no letter is fed to more than D separations if B^D is at least the number of runs.
+- With B free bins, a letter goes through at most one separation if there are up to B runs, at most two
+  if there are up to B^2, and so on.
 - No separation's table names a reserved bin, or one that the machine doesn't have.
 
 Proved of `own bins`:
 - With it, no table of a last pass sends letters for two routes to one bin.
 - It never turns a plan that's accepted into one that's refused.
 - If no bin of a last pass is shared without it, it gives the very same runs, passes and separations.
-  The summary and the files are written from those, and never see the line.
+  The line has no other way to affect the summary or the files.
 
 Proved of refusals:
 - A machine is refused only if it has under two free bins, no passes or a `spread` of 0, or reserves
@@ -151,7 +158,6 @@ Proved of refusals:
 
 Only tested:
 - Reading the plan and refusing a mistyped line, and the words and line numbers of messages.
-- Deciding whether two spellings are one street or one house. An overlap is found only if they match.
 - instructions.txt, which has to name the planned bins in the planned order, and addresses.csv. The
   tests follow the written files, for generated towns and for a city of 220,000 addresses, and
   compare the mail with an order that's worked out separately. The generated towns have every kind of
@@ -161,8 +167,8 @@ Only tested:
 - The labels, the list of trays and the notices of shared bins, which are compared with what each
   bin holds once a generated town's mail has gone through. How they look on paper isn't tested.
 - The test decks and the summary.
-- That each route begins in the very next free bin and fills its bins in turn, and which routes start a
-  new bin when there's room for only some.
+- That with `own bins` each route begins in the very next free bin, and fills each bin before it starts
+  another. Without the line, which routes start a new bin when there's room for only some to do so.
 - Saving: the folder is whole or absent after a crash or a disk failure, and no file is overwritten.
 
 Writing a plan of 2 million addresses in 572 runs took 2.5 seconds and 850 MB.

@@ -1,5 +1,77 @@
 # Reviews
 
+## 2027-01-08, of 6f01f7d
+
+A second look at the same code, in places that the review below left. I found two small bugs, both in
+refusals, and neither writes a wrong table. The two bugs below still happen, and matter more.
+
+### Bugs, worst first
+
+**1. A house with the letter İ is refused.**
+
+    bins 40
+    route A
+      at 12/İ Elm St
+
+- Right: accepted as house 12/İ, as 12/Ş is. NOTES.md says that a house begins with a digit and that
+  its letters become capitals, and İ is a capital of the Turkish alphabet.
+- Seen: exit 1, with `"12/İ" isn't a house, such as 12, 12A or 7/2`. Typing `12/i` instead puts 12/I in
+  the tables, which is another house. Also refused are 26 rare small letters, such as ΐ and ǰ, and a
+  letter with a vowel sign, as in 12बी, which is 12B in Hindi.
+
+**2. The mistake that's reported isn't always the first.**
+
+    bins 40
+    route A
+      odd 1 to 9 Elm St
+        skip 4
+      evn 2 to 8 Elm St
+
+- Right: line 4, since 4 isn't in that stretch. NOTES.md says "Only the first mistake in a plan is
+  reported".
+- Seen: line 5, and line 4 only once that's mended. Likewise `reserve 9` on line 2 of a plan with 8 bins
+  is passed over for `odd 1 to 8 Elm St` on line 4, and `spread 0` for a `passes 0` below it. The plan is
+  refused either way, so the owner may prefer to reword the rule.
+
+### For the owner to decide
+
+Each of these happens with no warning, and isn't in the list below.
+- **A `#` before a letter cuts a street's name short.** `County Road #A` and `County Road #B` both become
+  "County Road", so neither is in a table. `at 12 Elm St #B` becomes plain 12. That follows README.md's
+  rule for comments, but README.md also says that a `#` in a street's name is refused.
+- **`add` takes a half for a house of its own.** After `odd 1 to 9 Elm St`, `add 11 1/2 after 9` adds the
+  houses 11 and 1/2, and 11 1/2 is in no table. The same slip is refused in an `at` line.
+- **An exception outlives its stretch.** If a stretch's line is made a comment, a `skip 3` that's left
+  under it takes house 3 from the stretch before, even on another street.
+- **Capitals that drop their accents make a second street,** which hides an overlap. That's the usual way
+  to write them in Greek: Οδός Ερμού isn't ΟΔΟΣ ΕΡΜΟΥ, and Rue Émile isn't RUE EMILE.
+- **So do two more of a word processor's changes:** `25 1/2 Road` isn't `25 ½ Road`, and `"Doc" Rd` isn't
+  `“Doc” Rd`.
+- **More that can become part of a street's name:** `at 12 Elm St Apt 2`, `Elm St skip13`, `skip 13` with a
+  zero-width space after `skip`, and a comment that begins with a full-width ＃ (U+FF03).
+- **`route A own bins` is a route's name,** so its bins may still be shared.
+
+### What I tried
+- The ticket's promise that a plan without `own bins` is unchanged. On 400 random towns, the summary and
+  every file were the same as from a build of 6d083c4, the last commit before the ticket.
+- Larger machines: those towns had 13 to 300 free bins, with routes that just fill or just overflow a
+  bin, about as many routes as bins, and seeds from -2^63 to 2^63-1. With and without `own bins`, I
+  followed instructions.txt through the tables, feeding a run's separated trays in any order. The order,
+  the runs and the number of notices agreed with a separate model. With the line no bin was shared, and it
+  changed nothing in the 294 towns that shared none.
+- Every letter that has another case or a decomposed form, in a street's name: of 15,985 pairs, only
+  ı with I, which is known, and ŉ with ʼN made two streets. Every capital and small letter outside ASCII
+  in a house. About 1,100 lines with a control, format or space character, none of which caused a panic,
+  and about 80 odd plans by hand.
+- A disk error at each read, open, write, sync, close and rename of a `write`, in turn, into a new folder
+  and an empty one. The output was always whole or as it had been, and whole if the exit code was 0.
+- About 35 command lines: names that are long, begin with a dash or aren't UTF-8, three umasks, a full or
+  closed standard output, and a link in place of the hidden folder. Nothing was lost.
+- Other shapes of large plan: a million `at` lines, 20 passes on 2 bins, 60,000 files with only 256 open
+  at once, `spread 2000`, and 200,000 reserved bins. Each took under 4 seconds. The slowest was one
+  building of 50,000 flats, added and put `together`, at 12 seconds. 5,000 flats took 0.1.
+- Not tried: how the labels look when printed, since there was no browser.
+
 ## 2027-01-08, of 8cab673
 
 Two bugs, both in matching streets' names. I found none in `own bins`, sorting, separations or saving.

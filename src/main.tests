@@ -685,3 +685,17 @@ test "a second or a mistyped own bins is refused, with its line" with scenarios 
       == CommandResult { exit_code: 1, stderr: "a.plan:2: expected \"own bins\"\n" }
   })
 }
+
+test "S Park St isn't taken for Spark St, though S.Park St could be either" with scenarios {
+  text = """
+    bins 40
+    route A
+      odd 1 to 3 S.Park St
+      even 2 to 4 S Park St
+    route B
+      at 5 Spark St
+    """
+  message = "is Spark St the same street as S Park St on line 4? "
+    + "Type them alike, or make them differ by more than spacing"
+  with_tool(() => expect_refused(text, 6, message))
+}

@@ -112,6 +112,32 @@ test "initials may have periods, but names with different words aren't taken for
   }
 }
 
+// What is typed between the letters of A B C Road.
+data Gaps { left: Text, right: Text }
+
+fn each_gaps() -> Gaps { Gaps { left: each("", " ", "."), right: each("", " ", ",") } }
+
+fn Gaps.street(self) -> Text { "A{@left}B{@right}C Road" }
+
+// True if the words break in different places, both if marks part them and if only spaces do.
+fn Gaps.clashes_with(self, other: Gaps) -> Bool {
+  (@left == "", @right == "") != (other.left == "", other.right == "")
+    and (@left == " ", @right == " ") != (other.left == " ", other.right == " ")
+}
+
+test "spellings are refused just if two of them clash, whatever the others and their order" {
+  typed = [each_gaps(), each_gaps(), each_gaps(), each_gaps()]
+  answer = refusal("bins 2\nroute A\n" + typed.map(gaps => "at 1 {gaps.street()}").join("\n"))
+  for at, later in typed {
+    earlier_at = typed[..at].find_where(gaps => gaps.clashes_with(later)) else continue
+    earlier = "{typed[earlier_at].street()} on line {earlier_at + 3}"
+    expect answer.starts_with("{at + 3}: is {later.street()} the same street as {earlier}?")
+    return
+  }
+
+  expect answer == "accepted"
+}
+
 fn refusal(text: Str) -> Text {
   _ = parse(text) catch e { return "{e.line else 0}: {e.message}" }
   "accepted"

@@ -23,6 +23,7 @@
 11. Adding `own bins` never gets a good plan refused.
 12. If no bin of a plan's last passes is shared without `own bins`, adding it changes neither the
     summary nor the files.
+13. Whether a plan's spellings of streets are refused never depends on their order.
 
 ## Other rules
 - Street and route names are the same whatever their case, spacing, periods and commas, and whichever
@@ -30,7 +31,8 @@
   aren't expanded, so Elm St isn't Elm Street.
 - A space, period or comma between digits keeps them apart, so Road 1.5 isn't Road 15.
 - Streets whose names differ only in where the words break are refused, as with S Park St and Spark
-  St. If they're two streets, one has to be renamed, as to South Park St.
+  St, whatever other spellings the plan has. The refusal is at the later one, and names the earliest
+  that it clashes with. If they're two streets, one has to be renamed, as to South Park St.
 - There's no list of streets, so any other difference makes a new one. Kings Row isn't King's Row,
   and IŞIK isn't Işık.
 - Two streets with the same name need different names in the plan, such as Elm Street, Upper Town.

@@ -17,7 +17,7 @@ pub data PlanFile { machine: Machine, own_bins: Bool, routes: List<Description> 
 data Line { number: Int, keyword: Text, rest: List<Text>, comment: Text }
 
 data Number { line: Int, value: Int }
-data Street { line: Int, name: StreetName }
+data Spelling { line: Int, name: StreetName }
 
 type Reader {
   bins: Number? = none,
@@ -26,8 +26,8 @@ type Reader {
   own_bins_line: Int? = none,
   reserved: List<Number> = [],
   routes: List<Description> = [],
-  route_lines: Map<Text, Int> = Map(),  // By the key of each route's name.
-  streets: Map<Text, Street> = Map(),   // The first spelling of each street, by its key.
+  route_lines: Map<Text, Int> = Map(),         // By the key of each route's name.
+  streets: Map<Text, List<Spelling>> = Map(),  // What add_spelling keeps, by each street's key.
 }
 
 // Fails with the first problem in the file.
@@ -144,14 +144,26 @@ fn Reader.add_stretch(edit self, line: Line, houses: Houses, street_words: [Text
     )
   }
 
-  // Mc Donald St may be McDonald St, but S Park St isn't Spark St. Only the planner can say.
-  first = @streets.get_or_insert(key, Street { line: line.number, name })
-  if name != first.name and not spelling.have_same_words(name, first.name) {
-    question = "is {name} the same street as {first.name} on line {first.line}?"
-    fail line.problem("{question} Type them alike, or make them differ by more than spacing")
+  edit spellings = @streets.get_or_insert(key, [])
+  add_spelling(edit spellings, Spelling { line: line.number, name })
+  route.stretches.push(Stretch { line: line.number, street: spellings[0].name, houses })
+}
+
+// Refuses a spelling unless it agrees with every earlier one that has its key. Mc Donald St may be
+// McDonald St, but S Park St isn't Spark St. Only the planner can say.
+fn add_spelling(edit kept: List<Spelling>, take typed: Spelling) {
+  if kept.any(earlier => earlier.name == typed.name) { return }  // Finding words is slow.
+  for earlier in kept {
+    (typed_words, earlier_words) = (spelling.wording(typed.name), spelling.wording(earlier.name))
+    if typed_words == earlier_words { return }
+    if not typed_words.agrees_with(earlier_words) {
+      question = "is {typed.name} the same street as {earlier.name} on line {earlier.line}?"
+      advice = "Type them alike, or make them differ by more than spacing"
+      fail Problem { line: typed.line, message: "{question} {advice}" }
+    }
   }
 
-  route.stretches.push(Stretch { line: line.number, street: first.name, houses })
+  if kept.size < 2 { kept.push(typed) }  // See spelling.two_wordings_stand_for_all.
 }
 
 // Taken as part of the name, "(skip 13)" or "and 21 to 29" would make a new street, and might hide

@@ -31,11 +31,26 @@ pub fn name_key(name: Str) -> Text {
   key
 }
 
-// True if the names have the same words. Periods and commas may part words, as in St.John, or count
-// for nothing, as in N.W.
-pub fn have_same_words(first: Str, second: Str) -> Bool {
-  name_words(first, mark: " ") == name_words(second, mark: " ")
-    or name_words(first, mark: "") == name_words(second, mark: "")
+// A name's words, read in both ways. Periods and commas may part words, as in St.John, or count for
+// nothing, as in N.W.
+pub data Wording { parted: List<Text>, joined: List<Text> }
+
+pub fn wording(name: Str) -> Wording {
+  Wording { parted: name_words(name, mark: " "), joined: name_words(name, mark: "") }
+}
+
+// Two names that agree with a third needn't agree: S.Park St could be S Park St or Spark St.
+pub fn Wording.agrees_with(self, other: Wording) -> Bool {
+  @parted == other.parted or @joined == other.joined
+}
+
+// Two wordings that differ but agree settle how the marks are read, so any others that agree with
+// both also agree with each other.
+pub proof fn two_wordings_stand_for_all(first: Wording, second: Wording, a: Wording, b: Wording) {
+  require first != second and first.agrees_with(second)
+  require a.agrees_with(first) and a.agrees_with(second)
+  require b.agrees_with(first) and b.agrees_with(second)
+  claim a.agrees_with(b)
 }
 
 // True if the name's first word is ½, or a fraction such as 1/2. A period or comma ends a word.

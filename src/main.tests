@@ -699,3 +699,16 @@ test "S Park St isn't taken for Spark St, though S.Park St could be either" with
     + "Type them alike, or make them differ by more than spacing"
   with_tool(() => expect_refused(text, 6, message))
 }
+
+fn expect_overlap(first: Str, second: Str, address: Str) {
+  text = "bins 40\nroute A\n{first}\nroute B\n{second}"
+  message = "this stretch overlaps the one on line 3: both have {address}"
+  expect_refused(text, text.lines().size, message)
+}
+
+test "a half doesn't hide an overlap" with scenarios {
+  with_tool(() => {
+    expect_overlap("even 10 to 14 Elm St\nadd 12½ after 12", "at 12-1/2 Elm St", "12-1/2 Elm St")
+    expect_overlap("odd 1 to 3 25 1/2 Road", "odd 1 to 3 25 ½ Road", "1 25 1/2 Road")
+  })
+}

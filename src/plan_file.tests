@@ -274,6 +274,75 @@ test "a street's name may have a fraction, unless that's its whole first word" {
     .starts_with("2: a street's name can't begin with a fraction")
 }
 
+// Reads the house in each place where a line can have one, and returns what the files would call
+// it.
+fn house_in_each_place(typed: Str) -> Text {
+  line = each(
+    "at {typed} Oak St",
+    "skip 7A {typed}",
+    "add {typed}, 7A after 9",
+    "add 7A before {typed}",
+    "together {typed} 7A",
+    "together 7A,{typed}",
+  )
+  file = parse("bins 2\nroute A\nat 9 Elm St\n{line}")
+  if file.routes[0].stretches.get(1)?.houses is some(:single(house)) { return house }
+  match file.routes[0].stretches[0].exceptions[0].change {
+    :skip(houses) => houses[1]
+    :add(houses, :after, _) => houses[0]
+    :add(_, :before, neighbor) => neighbor
+    :together(first, others) => if first == "7A" { others[0] } else { first }
+  }
+}
+
+test "a house with a half has one name on every kind of line, however the half is typed" {
+  (typed_start, start) = each(("12", "12"), ("012", "12"), ("0", "0"), ("7b", "7B"), ("5-9", "5-9"))
+  (typed_end, end) = each(("", ""), ("a", "A"), ("-A", "-A"), ("/3", "/3"))
+  typed = "{typed_start}{each("½", "-½", "-1/2")}{typed_end}"
+  expect house_in_each_place(typed) == "{start}-1/2{end}"
+}
+
+test "a house's half never runs into a digit" {
+  (typed, house) = each(("121/2", "121/2"), ("12½3", "12-1/2-3"), ("12½½", "12-1/2-1/2"))
+  expect house_in_each_place(typed) == house
+}
+
+// Two streets with the same name are called by the first spelling, and two such routes are refused.
+fn expect_same_name(first: Str, second: Str, is_same: Bool) {
+  expect streets_of(first, second) == [first, if is_same { first } else { second }]
+  expect refusal("bins 2\nroute {first}\nroute {second}")
+    == if is_same { "3: route {second} is already on line 2" } else { "accepted" }
+}
+
+// Returns each way to type a half among numbers, with what a person reads.
+fn each_half() -> (Text, Text) {
+  half = each("½", "1/2")
+  touching = if half == "½" { " " } else { "" }
+  (typed_start, start) = each(
+    ("", ""),
+    ("25 ", "25 "),
+    ("25", "25{touching}"),
+    ("25\u{200b}", "25{touching}"),
+    ("\u{665}", "\u{665}{touching}"),
+    ("½", "1/2 "),
+    ("1/2,", "1/2 "),
+  )
+  (typed_end, end) = each(("", ""), (" 3", " 3"), ("3", "{touching}3"), ("A", "A"))
+  ("{typed_start}{half}{typed_end}", "{start}1/2{end}")
+}
+
+test "names with a half are the same just if a person reads the same numbers" {
+  (first, first_read) = each_half()
+  (second, second_read) = each_half()
+  expect_same_name("Road {first}", "Road {second}", first_read == second_read)
+}
+
+test "a street is refused with ½ just as it is with 1/2" {
+  street = each("½ Rd", "25 ½ Rd", "½-Mile Rd", "Elm St add ½ after 1", "Elm St ½ to 9")
+  typed = "bins 2\nroute A\nat 1 {street}"
+  expect refusal(typed) == refusal(typed.replace("½", "1/2"))
+}
+
 test "a stretch with a # is on the street before it if that's plainly a comment, or else refused" {
   stretch = each("odd 1 to 9", "EVEN 2 to 8", "both 1 to 8", "at 1")
   before = each("", " ", "\t", "\u{a0}")

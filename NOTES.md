@@ -24,6 +24,7 @@
 12. If no bin of a plan's last passes is shared without `own bins`, adding it changes neither the
     summary nor the files.
 13. Whether a plan's spellings of streets are refused never depends on their order.
+14. An address has one stop, whichever of README.md's ways I type its half.
 
 ## Other rules
 - Street and route names are the same whatever their case, spacing, periods and commas, and whichever
@@ -37,11 +38,13 @@
   and IŞIK isn't Işık.
 - Two streets with the same name need different names in the plan, such as Elm Street, Upper Town.
 - A street's name can't have skip, add, together or except just before a number, or a range such as
-  13 to 19, however it's punctuated.
+  13 to 19, however it's punctuated. ½ counts as a number there, as 1/2 does.
 - A fraction counts as a street's first word in any script's digits, and if a period or comma ends
   it, as in `at 12 1/2, Elm St`. 1/2-Mile Road and 25 1/2 Road are allowed.
 - A house begins with a digit. Its letters become capitals and its leading zeros are dropped, so
   012a is 12A. But 12-A isn't 12A.
+- A ½ in a house becomes 1/2, with a dash between it and a digit or letter before it, or a digit after
+  it. So 12A½ is 12A-1/2, 12½3 is 12-1/2-3 and 12/½ is 12/1/2.
 - Both ends of an odd or even stretch have to be on that side.
 - A stretch is refused if its ends are more than 1,000,000 apart. Nothing limits a whole plan.
 - Exceptions apply in the order they're written, each on its own line. One that names a house that

@@ -79,6 +79,10 @@ These are refused, since they could be misread:
 A fraction here is only ½, or digits, a slash and digits. So `at 12 ¼ Elm St` and `at 12 1/2A Elm St`
 aren't refused, and each makes a new street. Write `12-1/4` and `12-1/2A`.
 
+12½, 12-½ and 12-1/2 are one house, which the files call 12-1/2, and 12½A is 12-1/2A. But 121/2 is
+another house. In a street's or route's name, ½ is 1/2, kept apart from any digit beside it, so Road 25½
+is Road 25 1/2 and isn't Road 251/2. The files use a street's first spelling.
+
 Routes fill runs in the order they're written, and are never split. With B free bins, a run of P
 passes holds up to B^P stops.
 

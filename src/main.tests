@@ -712,3 +712,18 @@ test "a half doesn't hide an overlap" with scenarios {
     expect_overlap("odd 1 to 3 25 1/2 Road", "odd 1 to 3 25 ½ Road", "1 25 1/2 Road")
   })
 }
+
+// Returns the street and house in each row of a plan's first table.
+fn written_addresses(text: Str) -> List<Text> {
+  write_file("a.plan", text)
+  expect run_command("write a.plan tables").exit_code == 0
+  written = read_file("tables/run-1-pass-1.csv") else panic("every plan has a first pass")
+  written.lines()[1..].map(row => copy row.cut_last(',').0)
+}
+
+test "the files have a house's half as -1/2, and a street's as it was first typed" with scenarios {
+  text = "bins 40\nroute A\nat 12½ Road 25½\nadd 12-½a after 12-1/2\nat 121/2 Road 25 1/2"
+  with_tool(() => {
+    expect written_addresses(text) == ["Road 25½,12-1/2", "Road 25½,12-1/2A", "Road 25½,121/2"]
+  })
+}

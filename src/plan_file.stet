@@ -136,7 +136,7 @@ fn Reader.add_stretch(edit self, line: Line, houses: Houses, street_words: [Text
   name = street_words.join(" ")
   key = spelling.name_key(name)
   if key.is_empty() { fail line.problem("this stretch has no street") }
-  line.refuse_strays(name)
+  line.refuse_strays(name.replace("½", "1/2"))
   line.refuse_unclear_comment(name)
   if spelling.starts_with_fraction(name) {
     fail line.problem(

@@ -261,7 +261,7 @@ test "a fraction stays with its house, or else the stretch is refused" {
     return
   }
 
-  house = "{stretch.trim_prefix("at ")}-{fraction}"
+  house = "{stretch.trim_prefix("at ")}-{fraction.replace("½", "1/2")}"
   expect file.routes[0].stretches == [Stretch { line: 3, street: "Elm St", houses: :single(house) }]
   expect is_one_house
 }

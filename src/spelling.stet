@@ -57,7 +57,7 @@ pub proof fn two_wordings_stand_for_all(first: Wording, second: Wording, a: Word
 pub fn starts_with_fraction(name: Str) -> Bool {
   if not name.has('/') and not name.contains("½") { return false }  // Finding words is slow.
   word = name_words(name, mark: " ").first() else return false
-  (top, some(bottom)) = word.cut('/') else return word == "½"
+  (top, some(bottom)) = word.cut('/') else return false
   is_number(top) and is_number(bottom)
 }
 
@@ -67,8 +67,8 @@ fn name_words(name: Str, mark: Str) -> List<Text> {
   words(folded(name).replace(".", mark).replace(",", mark))
 }
 
-// Evens out case, and what a word processor puts in: invisible characters, curly apostrophes and
-// dashes.
+// Evens out case, and what a word processor puts in: invisible characters, curly apostrophes,
+// dashes and ½.
 fn folded(name: Str) -> Text {
   var plain = ""
   for char in name.chars {
@@ -79,15 +79,36 @@ fn folded(name: Str) -> Text {
     }
   }
 
-  unicode.name_key(plain)
+  unicode.name_key(spell_out_halves(plain, " ", gap_after: unicode.is_digit))
 }
 
-// Returns a house such as 12, 12A or 7/2 in capitals and without leading zeros, or none if the
-// word isn't a house.
+// Writes each ½ as 1/2. `gap` parts it from a digit that follows, and from the character before it
+// if `gap_after` says so, since 12½ isn't 121/2.
+fn spell_out_halves(take text: Text, gap: Str, gap_after: fn(Char) -> Bool) -> Text {
+  if not text.contains("½") { return text }
+  var spelled = "", previous = Char(' ')
+  for char in text.chars {
+    if char == '½' {
+      if previous == '½' or gap_after(previous) { spelled.add(gap) }
+      spelled.add("1/2")
+    } else {
+      if previous == '½' and unicode.is_digit(char) { spelled.add(gap) }
+      spelled.push_char(char)
+    }
+
+    previous = char
+  }
+
+  spelled
+}
+
+// Returns a house such as 12, 12A or 7/2 in capitals, without leading zeros and with any half as in
+// 12-1/2, or none if the word isn't a house.
 pub fn house(word: Str) -> Text? {
   if not (try word.get(0)).is_digit() { return none }
-  rest = unicode.upper(unicode.name_key(word))
-  if not rest.chars.all(char => char is '0'..='9' | '/' | '-' | '½' or unicode.is_letter(char)) {
+  spelled = spell_out_halves(word, "-", gap_after: char => char is not '-' | '/')
+  rest = unicode.upper(unicode.name_key(spelled))
+  if not rest.chars.all(char => char is '0'..='9' | '/' | '-' or unicode.is_letter(char)) {
     return none
   }
 
@@ -101,5 +122,5 @@ expect name_key("St. JOHN\u{200b}'s  Rd,") == name_key("st john's rd")
 expect name_key("Rue Cre\u{301}py") == name_key("rue crépy")
 expect name_key("Elm St") != name_key("Elm Street")
 expect house("012a") == "12A" and house("00") == "0" and house("0a") == "0A"
-expect house("7/2") == "7/2" and house("12½") == "12½" and house("3б") == "3Б"
+expect house("7/2") == "7/2" and house("12½") == "12-1/2" and house("3б") == "3Б"
 expect house(each("", "to", "-3", "12,", "12.")) is none

@@ -727,3 +727,13 @@ test "the files have a house's half as -1/2, and a street's as it was first type
     expect written_addresses(text) == ["Road 25½,12-1/2", "Road 25½,12-1/2A", "Road 25½,121/2"]
   })
 }
+
+test "punctuation doesn't hide an overlap" with scenarios {
+  with_tool(() => {
+    expect_overlap("odd 1 to 3 King's Row", "odd 1 to 3 King\u{ff07}s Row", "1 King's Row")
+
+    plain = `"Doc" Ash-Elm St., Upper Town`
+    fancy = "\u{201c}Doc\u{201d} Ash\u{ff0d}Elm St\u{ff0e}\u{ff0c} Upper Town"
+    expect_overlap("odd 1 to 3 {plain}", "at 3 {fancy}", "3 {plain}")
+  })
+}

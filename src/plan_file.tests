@@ -70,6 +70,19 @@ test "numbered streets are one street just if they have the same numbers" {
   expect streets_of("Road {first}", "Road {second}") == ["Road {first}", "Road {expected}"]
 }
 
+// Unicode 17's dash punctuation, and the minus sign.
+const all_dashes = "-\u{58a}\u{5be}\u{1400}\u{1806}\u{2010}\u{2011}\u{2012}\u{2013}\u{2014}\u{2015}"
+  + "\u{2e17}\u{2e1a}\u{2e3a}\u{2e3b}\u{2e40}\u{2e5d}\u{301c}\u{3030}\u{30a0}\u{fe31}\u{fe32}"
+  + "\u{fe58}\u{fe63}\u{ff0d}\u{10d6e}\u{10ead}\u{2212}"
+
+// The ways to type each mark in a name, with the plain one first.
+table Mark        | ways: Str {
+  apostrophe      | "'`\u{b4}\u{2bb}\u{2bc}\u{2018}\u{2019}\u{201b}\u{2032}\u{5f3}\u{ff07}"
+  dash            | all_dashes
+  period_or_comma | ".\u{fe52}\u{ff0e},\u{fe50}\u{ff0c}"
+  double_quote    | "\"\u{201c}\u{201d}\u{201e}\u{201f}\u{5f4}\u{ff02}"
+}
+
 // One person's way of typing a street's name. Each number picks from a list of ways.
 data Typing { gaps: [u8; 4], apostrophe: u8, dash: u8, is_upper: Bool }
 
@@ -77,8 +90,8 @@ const visible_gaps: List<Text> = [" ", "  ", "\u{a0}", ".", ". ", ",", ", ", ".,
 const any_gaps: List<Text> = visible_gaps + ["", "\u{200b}"]
 
 fn Typing.street(self, gaps: [Text]) -> Text {
-  apostrophes = "'`\u{b4}\u{2bb}\u{2bc}\u{2018}\u{2019}".char_list()
-  dashes = "-\u{2010}\u{2011}\u{2012}\u{2013}\u{2014}\u{2015}\u{2212}".char_list()
+  apostrophes = Mark.apostrophe.ways.char_list()
+  dashes = Mark.dash.ways.char_list()
   johns = "John{apostrophes[@apostrophe % apostrophes.size]}s"
   by_pass = "By{dashes[@dash % dashes.size]}Pass"
   var name = "N"
@@ -341,6 +354,27 @@ test "a street is refused with ½ just as it is with 1/2" {
   street = each("½ Rd", "25 ½ Rd", "½-Mile Rd", "Elm St add ½ after 1", "Elm St ½ to 9")
   typed = "bins 2\nroute A\nat 1 {street}"
   expect refusal(typed) == refusal(typed.replace("½", "1/2"))
+}
+
+test "names are the same however a mark is typed, and differ if it's another mark" {
+  (first, second) = (each(Mark.all), each(Mark.all))
+  (start, end) = each(("Ash", "Elm St"), ("Road 1", "5"))
+  for first_way in first.ways.chars {
+    for second_way in second.ways.chars {
+      expect_same_name("{start}{first_way}{end}", "{start}{second_way}{end}", first == second)
+    }
+  }
+}
+
+test "no other punctuation, symbol or modifier letter is taken for one of those marks" {
+  keys = Mark.all.map(mark => spelling.name_key("a{mark.ways[..1]}b"))
+  for code in 0..=0x10ffff {
+    char = Char.of(u32(code)) else continue
+    if unicode.is_punctuation_or_symbol(char) or unicode.category(char) == :modifier_letter {
+      expect keys.find(spelling.name_key("a{char}b"))
+        == Mark.all.find_where(mark => mark.ways.chars.has(char))
+    }
+  }
 }
 
 test "a stretch with a # is on the street before it if that's plainly a comment, or else refused" {

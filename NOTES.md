@@ -24,12 +24,12 @@
 12. If no bin of a plan's last passes is shared without `own bins`, adding it changes neither the
     summary nor the files.
 13. Whether a plan's spellings of streets are refused never depends on their order.
-14. An address has one stop, whichever of README.md's ways I type its half.
+14. An address has one stop, whichever of README.md's ways I type its half or its punctuation.
 
 ## Other rules
 - Street and route names are the same whatever their case, spacing, periods and commas, and whichever
-  kind of apostrophe or dash they have. The files use a street's first spelling. Abbreviations
-  aren't expanded, so Elm St isn't Elm Street.
+  of README.md's forms of a mark they have. Abbreviations aren't expanded, so Elm St isn't Elm Street.
+- Those forms are only for names. A house's dash and a list's commas have to be the plain ones.
 - A space, period or comma between digits keeps them apart, so Road 1.5 isn't Road 15.
 - Streets whose names differ only in where the words break are refused, as with S Park St and Spark
   St, whatever other spellings the plan has. The refusal is at the later one, and names the earliest

@@ -65,6 +65,20 @@ the rest of its line, up to a comment.
 makes a new street, with no warning. The real street's mail is then in no table, and an overlap with
 it is missed. Kings Row isn't King's Row, and Elm St isn't Elm Street.
 
+In street and route names, case doesn't matter, and just this punctuation matches:
+
+| Mark | Also typed as |
+|-|-|
+| Apostrophe, `'` | U+0060, U+00B4, U+02BB, U+02BC, U+05F3, U+2018, U+2019, U+201B, U+2032 or U+FF07 |
+| Dash, `-` | The minus sign, U+2212, or any of Unicode's dash punctuation (category Pd), such as U+05BE, U+2010 to U+2015, U+FE63 or U+FF0D |
+| Period, `.` | U+FE52 or U+FF0E |
+| Comma, `,` | U+FE50 or U+FF0C |
+| Double quote, `"` | U+05F4, U+201C to U+201F, or U+FF02 |
+
+Periods and commas count as spaces or as nothing, so St.John Rd is St John Rd and N.W. is NW, but they
+keep digits apart. Two streets that differ only in where their words break, such as S Park St and Spark
+St, are refused wherever they are in the plan.
+
 These are refused, since they could be misread:
 
 | What's refused | Such as | Write instead |

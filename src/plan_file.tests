@@ -267,7 +267,7 @@ test "a fraction stays with its house, or else the stretch is refused" {
   stretch = each("at 12", "at 12A", "odd 1 to 9", "even 2 to 12", "both 1 to 12")
   gap = each("-", " ", "\t", "\u{a0}")
   fraction = each("1/2", "3/4", "11/016", "½")
-  after = each(" ", "\u{2003}", ", ", ",", ". ")
+  after = each(" ", "\u{2003}", ", ", ",", ". ", "\u{ff0c}", "\u{fe52} ")
   is_one_house = stretch.starts_with("at") and gap == "-" and after is " " | "\u{2003}"
   file = parse("bins 2\nroute A\n{stretch}{gap}{fraction}{after}Elm St") catch e {
     expect e.line == 3 and not is_one_house

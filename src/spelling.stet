@@ -67,19 +67,29 @@ fn name_words(name: Str, mark: Str) -> List<Text> {
   words(folded(name).replace(".", mark).replace(",", mark))
 }
 
-// Evens out case, and what a word processor puts in: invisible characters, curly apostrophes,
-// dashes and ½.
+// Evens out case, and what a word processor puts in: invisible characters, ½ and other forms of
+// punctuation.
 fn folded(name: Str) -> Text {
   var plain = ""
   for char in name.chars {
-    match char {
-      '`' | '\u{b4}' | '\u{2bb}' | '\u{2bc}' | '\u{2018}' | '\u{2019}' => plain.push('\'')
-      '\u{2010}'..='\u{2015}' | '\u{2212}' => plain.push('-')
-      else => if not unicode.is_default_ignorable(char) { plain.push_char(char) }
-    }
+    if not unicode.is_default_ignorable(char) { plain.push_char(plain_mark(char)) }
   }
 
   unicode.name_key(spell_out_halves(plain, " ", gap_after: unicode.is_digit))
+}
+
+// Returns the ASCII mark that the character stands for, or else the character. README.md lists
+// them.
+fn plain_mark(char: Char) -> Char {
+  match char {
+    '`' | '\u{b4}' | '\u{2bb}' | '\u{2bc}' | '\u{5f3}' => '\''
+    '\u{2018}' | '\u{2019}' | '\u{201b}' | '\u{2032}' | '\u{ff07}' => '\''
+    '\u{5f4}' | '\u{201c}'..='\u{201f}' | '\u{ff02}' => '"'
+    '\u{fe52}' | '\u{ff0e}' => '.'
+    '\u{fe50}' | '\u{ff0c}' => ','
+    '\u{2212}' => '-'
+    else => if unicode.category(char) == :dash_punctuation { '-' } else { char }
+  }
 }
 
 // Writes each ½ as 1/2. `gap` parts it from a digit that follows, and from the character before it

@@ -737,3 +737,34 @@ test "punctuation doesn't hide an overlap" with scenarios {
     expect_overlap("odd 1 to 3 {plain}", "at 3 {fancy}", "3 {plain}")
   })
 }
+
+test "a half in a list isn't taken for a house of its own" with scenarios {
+  text = "bins 40\nroute A\n  odd 1 to 9 Elm St\n    add 11 1/2 after 9\n"
+  message = `"11 1/2" could be one house or two. Write 11-1/2 for one, or 11, 1/2 for two`
+  with_tool(() => expect_refused(text, 4, message))
+}
+
+test "halves and spellings are accepted when they're clear" with scenarios {
+  text = """
+    bins 40
+    route A
+      odd 1 to 9 Road 25½
+        add 9½ 91/2 after 9
+        together 9 9-1/2
+        add 1/1 1/2 after 1
+      odd 1 to 3 Road 251/2
+    route B
+      odd 1 to 3 St.John Rd
+        add 11, 1/2 after 3
+      even 2 to 4 St John Rd
+        add 7 7/2 after 4
+      at 2 25½ Road
+    """
+  summary = """
+    Run 1: 19 stops, 1 pass
+      Route A: 10 stops, 11 addresses
+      Route B: 9 stops, 9 addresses
+
+    """
+  with_tool(() => expect_summary(text, summary))
+}

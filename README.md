@@ -87,11 +87,13 @@ These are refused, since they could be misread:
 | A stretch's comment with no space before it | `Elm St# north side` | `Elm St # north side` |
 | A stretch's comment that begins with a digit | `Elm St # 13 is vacant` | `Elm St # No. 13 is vacant` |
 | A street whose first word is a fraction | `at 12 1/2 Elm St` | `at 12-1/2 Elm St` |
+| Only space between a whole number and `1/2`, in a list of houses | `add 11 1/2 after 9` | `11-1/2` for one house, or `11, 1/2` for two |
 | A house that already shares a stop, unless it's first in its `together` | `together 1 3`, then `together 5 3` | `together 1 3`, then `together 3 5` |
 | A comma between two digits, in a list of houses or bins | `skip 1,203` | `skip 1203`, or `skip 1, 203` |
 
 A fraction here is only ½, or digits, a slash and digits. So `at 12 ¼ Elm St` and `at 12 1/2A Elm St`
-aren't refused, and each makes a new street. Write `12-1/4` and `12-1/2A`.
+aren't refused, and each makes a new street. Write `12-1/4` and `12-1/2A`. In a list, `11 1/4` and
+`11 1/2A` are each two houses, as are `7 7/2` and `1/1 1/2`.
 
 12½, 12-½ and 12-1/2 are one house, which the files call 12-1/2, and 12½A is 12-1/2A. But 121/2 is
 another house. In a street's or route's name, ½ is 1/2, kept apart from any digit beside it, so Road 25½

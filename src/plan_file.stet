@@ -279,7 +279,25 @@ fn has_comma_between_digits(word: Str) -> Bool {
   false
 }
 
-fn Line.houses(self, words: [Text]) -> List<Text> { @list_items(words).map(word => @house(word)) }
+fn Line.houses(self, words: [Text]) -> List<Text> {
+  houses = @list_items(words).map(word => @house(word))
+  @refuse_loose_halves(words)
+  houses
+}
+
+// With no comma between them, 11 1/2 could be one house or two.
+fn Line.refuse_loose_halves(self, words: [Text]) {
+  for between_commas in words.join(" ").split(',') {
+    items = between_commas.words().list()
+    for at in 1..items.size {
+      whole = items[at - 1]
+      if items[at] == "1/2" and spelling.is_number(whole) {
+        advice = "Write {whole}-1/2 for one, or {whole}, 1/2 for two"
+        fail @problem("\"{whole} 1/2\" could be one house or two. {advice}")
+      }
+    }
+  }
+}
 
 fn Line.house(self, word: Str) -> Text {
   spelling.house(word) else fail @problem("\"{word}\" isn't a house, such as 12, 12A or 7/2")

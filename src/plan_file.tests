@@ -416,12 +416,13 @@ test "in any list, a comma means a space, unless it could be inside a number and
   start = "bins 999\nroute A\nat 9 Elm St\n{keyword} {each("", "7 ", "7, ")}{first}"
   end = "{each("5", "024", "203, 8")}{ending}"
   could_be_one_number = comma == "," and first is "1" | "1/2"
+  is_unclear = could_be_one_number or start.ends_with("7 1/2")
   file = parse("{start}{comma}{end}") catch e {
-    expect e.line == 4 and could_be_one_number
+    expect e.line == 4 and is_unclear
     return
   }
 
-  expect file == parse("{start} {end}") and not could_be_one_number
+  expect file == parse("{start} {end}") and not is_unclear
 }
 
 test "a list of houses is read item by item, unless only space parts a whole number from 1/2" {

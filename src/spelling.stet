@@ -61,7 +61,7 @@ pub fn starts_with_fraction(name: Str) -> Bool {
   is_number(top) and is_number(bottom)
 }
 
-fn is_number(word: Str) -> Bool { not word.is_empty() and word.chars.all(unicode.is_digit) }
+pub fn is_number(word: Str) -> Bool { not word.is_empty() and word.chars.all(unicode.is_digit) }
 
 fn name_words(name: Str, mark: Str) -> List<Text> {
   words(folded(name).replace(".", mark).replace(",", mark))

@@ -146,7 +146,7 @@ fn Draft.skip(edit self, houses: [Text]) {
 
 fn Draft.add(edit self, houses: [Text], is_after: Bool, neighbor: Text) {
   if houses.is_empty() { return }
-  @lines.push("add {houses.join(" ")} {if is_after { "after" } else { "before" }} {neighbor}")
+  @lines.push("add {listed(houses)} {if is_after { "after" } else { "before" }} {neighbor}")
   added = houses.map(house => List.filled(1, house))
   @stops = @stops.flat_map(stop => {
     own = List.filled(1, stop)
@@ -156,9 +156,12 @@ fn Draft.add(edit self, houses: [Text], is_after: Bool, neighbor: Text) {
 
 fn Draft.join(edit self, first: Text, others: List<Text>) {
   if others.is_empty() { return }
-  @lines.push("together {first} {others.join(" ")}")
+  @lines.push("together {listed([first] + others)}")
   @stops = without(@stops, others).map(stop => if stop.has(first) { stop + others } else { stop })
 }
+
+// 1/2 needs a comma before it, or it could be the half of another house.
+fn listed(houses: [Text]) -> Text { houses.join(" ").replace(" 1/2", ", 1/2") }
 
 fn without(stops: [List<Text>], houses: [Text]) -> List<List<Text>> {
   stops.map(stop => stop.filter(house => not houses.has(house))).filter(stop => stop.size > 0)

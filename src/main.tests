@@ -768,3 +768,12 @@ test "halves and spellings are accepted when they're clear" with scenarios {
     """
   with_tool(() => expect_summary(text, summary))
 }
+
+test "a house may have a dotted capital I, or a letter with a vowel sign" with scenarios {
+  text = "bins 40\nroute A\nat 12/\u{130} Elm St\nat 12/i Elm St\nat 12बी Elm St\nat 12ब Elm St\n"
+  with_tool(() => {
+    expect_summary(text, "Run 1: 4 stops, 1 pass\n  Route A: 4 stops, 4 addresses\n")
+    expect written_addresses(text)
+      == ["Elm St,12/\u{130}", "Elm St,12/I", "Elm St,12बी", "Elm St,12ब"]
+  })
+}

@@ -43,6 +43,9 @@
   it, as in `at 12 1/2, Elm St`. 1/2-Mile Road and 25 1/2 Road are allowed.
 - A house begins with a digit. Its letters become capitals and its leading zeros are dropped, so
   012a is 12A. But 12-A isn't 12A.
+- A house may have any letter, with any accents or vowel signs. The files join them to the letter where
+  Unicode can (NFC), so 12/İ has U+0130 however it was typed. It isn't 12/I, which 12/i is. An accent
+  that isn't on a letter is refused, as is an invisible or an enclosing mark.
 - A ½ in a house becomes 1/2, with a dash between it and a digit or letter before it, or a digit after
   it. So 12A½ is 12A-1/2, 12½3 is 12-1/2-3 and 12/½ is 12/1/2.
 - Both ends of an odd or even stretch have to be on that side.

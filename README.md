@@ -53,7 +53,7 @@ the output can't be written.
 | `route NAME` | Begins a route. Its stretches follow, in walking order |
 | `odd FROM to TO STREET`, or `even` | One side of a street, walked from the first number to the second, up or down. They can be up to 1,000,000 apart |
 | `both FROM to TO STREET` | Every number, crossing from side to side |
-| `at HOUSE STREET` | One house, such as 13, 12A or 7/2 |
+| `at HOUSE STREET` | One house, such as 13, 12A or 7/2. It may have any letters, as in 12/İ or 12बी |
 | `skip HOUSE...` | Leaves houses out of the stretch above. Another stretch may then have them |
 | `add HOUSE... after HOUSE`, or `before` | Adds a stop for each house to the stretch above |
 | `together HOUSE HOUSE...` | These houses of the stretch above share a stop, where the first of them is |

@@ -117,14 +117,29 @@ fn spell_out_halves(take text: Text, gap: Str, gap_after: fn(Char) -> Bool) -> T
 pub fn house(word: Str) -> Text? {
   if not (try word.get(0)).is_digit() { return none }
   spelled = spell_out_halves(word, "-", gap_after: char => char is not '-' | '/')
-  rest = unicode.upper(unicode.name_key(spelled))
-  if not rest.chars.all(char => char is '0'..='9' | '/' | '-' or unicode.is_letter(char)) {
-    return none
-  }
+  rest = unicode.nfc(unicode.upper(unicode.name_key(spelled)))  // Changing case takes İ apart.
+  if not has_only_house_chars(rest) { return none }
 
   var start = 0
   while rest[start] == '0' and rest.get(start + 1) is some(next) and next.is_digit() { start += 1 }
   rest[start..]
+}
+
+// True if the word has only digits, slashes, dashes, and letters with any accents or vowel signs.
+fn has_only_house_chars(word: Str) -> Bool {
+  var is_in_letter = false
+  for char in word.chars {
+    is_in_letter = unicode.is_letter(char) or (is_in_letter and is_accent_or_vowel_sign(char))
+    if not is_in_letter and char is not '0'..='9' | '/' | '-' { return false }
+  }
+
+  true
+}
+
+// An invisible mark isn't one, since it would make a second house that looks like the first.
+fn is_accent_or_vowel_sign(char: Char) -> Bool {
+  unicode.category(char) is :nonspacing_mark | :spacing_mark
+    and not unicode.is_default_ignorable(char)
 }
 
 expect words(" 1\tElm\u{a0} St ") == ["1", "Elm", "St"]

@@ -36,7 +36,10 @@ pub fn name_key(name: Str) -> Text {
 pub data Wording { parted: List<Text>, joined: List<Text> }
 
 pub fn wording(name: Str) -> Wording {
-  Wording { parted: name_words(name, mark: " "), joined: name_words(name, mark: "") }
+  plain = folded(name).replace(",", ".")
+  parted = words(plain.replace(".", " "))
+  joined = if plain.has('.') { words(plain.replace(".", "")) } else { parted }
+  Wording { parted, joined }
 }
 
 // Two names that agree with a third needn't agree: S.Park St could be S Park St or Spark St.
@@ -56,20 +59,17 @@ pub proof fn two_wordings_stand_for_all(first: Wording, second: Wording, a: Word
 // True if the name's first word is ½, or a fraction such as 1/2. A period or comma ends a word.
 pub fn starts_with_fraction(name: Str) -> Bool {
   if not name.has('/') and not name.contains("½") { return false }  // Finding words is slow.
-  word = name_words(name, mark: " ").first() else return false
+  word = wording(name).parted.first() else return false
   (top, some(bottom)) = word.cut('/') else return false
   is_number(top) and is_number(bottom)
 }
 
 pub fn is_number(word: Str) -> Bool { not word.is_empty() and word.chars.all(unicode.is_digit) }
 
-fn name_words(name: Str, mark: Str) -> List<Text> {
-  words(folded(name).replace(".", mark).replace(",", mark))
-}
-
 // Evens out case, and what a word processor puts in: invisible characters, ½ and other forms of
 // punctuation.
 fn folded(name: Str) -> Text {
+  if name.is_ascii() and not name.has('`') { return unicode.name_key(name) }  // This is quicker.
   var plain = ""
   for char in name.chars {
     if not unicode.is_default_ignorable(char) { plain.push_char(plain_mark(char)) }
@@ -78,8 +78,7 @@ fn folded(name: Str) -> Text {
   unicode.name_key(spell_out_halves(plain, " ", gap_after: unicode.is_digit))
 }
 
-// Returns the ASCII mark that the character stands for, or else the character. README.md lists
-// them.
+// Returns the plain form of a mark that README.md lists, and any other character as it is.
 fn plain_mark(char: Char) -> Char {
   match char {
     '`' | '\u{b4}' | '\u{2bb}' | '\u{2bc}' | '\u{5f3}' => '\''

@@ -1,8 +1,7 @@
 # Notes
 
 ## Open questions
-- May `own bins` give a run an extra pass, to save a run? On 3 free bins, two routes of 4 stops need 2
-  passes, but would have bins of their own only with 3. Rule 4 forbids that, so they're two runs.
+None.
 
 ## Rules that must always hold
 1. If I follow the reloading instructions, any mix of the town's mail comes out in exact delivery
@@ -60,10 +59,10 @@
 - Keywords may be in any case, and indenting is optional.
 - A line that begins with # is a comment, even if a digit follows.
 - Around a stretch's first #, a digit of any script counts, and so does any kind of white space. A
-  zero-width character isn't a space.
+  zero-width character isn't a space, and ½ isn't a digit, so ` #½` begins a comment on any line.
 - A line ends with LF or CR LF. One with any other line break inside it is refused, even a comment.
 - A machine needs two free bins. A route needs a stop, and a name of its own.
-- Only the first mistake in a plan is reported, but overlaps are listed together.
+- A refusal reports one mistake, which needn't be the earliest in the plan. Overlaps are listed together.
 - Routes are never reordered to save a run, since the planner's order is the order of dispatch.
 - A separation gives its R runs, in order, to the B free bins, lowest first. If R is at most B, each
   run gets a bin. Otherwise each bin in turn takes as few runs as it can, at least one, while leaving
@@ -80,6 +79,8 @@
 - With `own bins`, a run has room for routes only if each can have its own bins in the passes that
   their stops require. More stops may require another pass, whose bins hold more, so a run can have
   room for three routes though it has none for just the first two.
+- `own bins` never adds a pass to save a run. On 3 free bins, two routes of 4 stops need 2 passes, but
+  would have bins of their own only with 3, so they're two runs.
 - The lowest free bins are used first. Bins are shared out by stops, and not by volume of mail.
 - In the last pass, each route in turn starts the next free bin if the run still has room for that, as
   it always has with `own bins`, and fills each bin before it starts another. Otherwise routes share a

@@ -79,6 +79,10 @@ Periods and commas count as spaces or as nothing, so St.John Rd is St John Rd an
 keep digits apart. Two streets that differ only in where their words break, such as S Park St and Spark
 St, are refused wherever they are in the plan.
 
+12½, 12-½ and 12-1/2 are one house, which the files call 12-1/2, and 12½A is 12-1/2A. But 121/2 is
+another house. In a street's or route's name, ½ is 1/2, kept apart from any digit beside it, so Road 25½
+is Road 25 1/2 and isn't Road 251/2. The files use a street's first spelling.
+
 These are refused, since they could be misread:
 
 | What's refused | Such as | Write instead |
@@ -95,9 +99,12 @@ A fraction here is only ½, or digits, a slash and digits. So `at 12 ¼ Elm St` 
 aren't refused, and each makes a new street. Write `12-1/4` and `12-1/2A`. In a list, `11 1/4` and
 `11 1/2A` are each two houses, as are `7 7/2` and `1/1 1/2`.
 
-12½, 12-½ and 12-1/2 are one house, which the files call 12-1/2, and 12½A is 12-1/2A. But 121/2 is
-another house. In a street's or route's name, ½ is 1/2, kept apart from any digit beside it, so Road 25½
-is Road 25 1/2 and isn't Road 251/2. The files use a street's first spelling.
+These limits give no warning:
+- `County Road #A` is County Road and a comment.
+- N.Ash St is Nash St, but Rue Émile isn't RUE EMILE.
+- Stray words become part of a street's or route's name, as in `at 12 A Elm St` or `Elm St Apt 2`.
+- `5-9` is one house.
+- An exception applies to the nearest stretch above it that isn't commented out.
 
 Routes fill runs in the order they're written, and are never split. With B free bins, a run of P
 passes holds up to B^P stops.
@@ -126,7 +133,7 @@ claim.
 
 They also take each street and house as it was read. Deciding whether two spellings are the same is only
 tested. If one street is taken for two, an overlap can be missed. If two are taken for one, the second's
-name is in no table. REVIEWS.md has a case of each.
+name is in no table.
 
 Proved of the stops:
 - Each route has every address that its stretches describe, after `skip` and `add`, and no other.
@@ -178,6 +185,10 @@ Proved of refusals:
 
 Only tested:
 - Reading the plan and refusing a mistyped line, and the words and line numbers of messages.
+- That an address is the same however its half or its punctuation is typed, and that a house may have
+  any letter. The tests try every mark listed above, and every letter, accent and vowel sign of Unicode.
+- That whether streets' spellings are refused doesn't depend on their order. This is tried on four
+  spellings at a time. Only the idea behind it is proved: two unlike spellings can stand for all others.
 - instructions.txt, which has to name the planned bins in the planned order, and addresses.csv. The
   tests follow the written files, for generated towns and for a city of 220,000 addresses, and
   compare the mail with an order that's worked out separately. The generated towns have every kind of

@@ -19,7 +19,7 @@ pub data Refusal { problems: List<Problem> }
 
 pub spec fn Plan.routes(self) -> [Route] { @runs.flat_map(run => run.routes) }
 
-// Fails with the first mistake in the file, or with all of its overlaps.
+// Fails with one mistake in the file, or with all of its overlaps.
 pub fn Plan.from_text(text: Str) -> Plan {
   // The plan is for the machine and the routes that were read. Reading them is only tested.
   claim if succeeds { plan_file.parse(text) returns file and result.follows(file) }

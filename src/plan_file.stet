@@ -30,7 +30,7 @@ type Reader {
   streets: Map<Text, List<Spelling>> = Map(),  // What add_spelling keeps, by each street's key.
 }
 
-// Fails with the first problem in the file.
+// Fails with one problem, which needn't be the earliest in the file.
 pub fn parse(text: Str) -> PlanFile {
   var reader = Reader {}
   for index, typed in text.lines() {

@@ -55,6 +55,11 @@ test "a wrong option or a plan that can't be read exits with 2" with scenarios {
     write_file("latin1", [0xe9])
     expect run_command("check latin1").exit_code == 2
     expect run_command("check").exit_code == 2
+    expect run_command("write town out --seed seven") == CommandResult {
+      exit_code: 2,
+      stderr: "mailsort: --seed has to be an integer (see --help)\n",
+    }
+
     expect run_command("--help").stdout.contains("usage")
   })
 }
@@ -81,6 +86,39 @@ test "the seed decides the shuffle" with scenarios {
       expect read_file("a/{deck}") == read_file("b/{deck}")
       expect read_file("a/{deck}") != read_file("c/{deck}")
     }
+  })
+}
+
+test "a plan with CR LF is written with its seed's deck, and not a second time" with scenarios {
+  text = """
+    bins 4
+    reserve 2
+    route North
+      odd 9 to 1 Elm St
+        skip 5
+        add 9B 9A before 9
+    route Mill
+      both 4 to 1 Mill Lane
+      at 05 ELM ST.
+
+    """
+
+  stdout = """
+    Run 1: 11 stops, 3 passes
+      Route North: 6 stops, 6 addresses
+      Route Mill: 5 stops, 5 addresses
+
+    """
+
+  with_tool(() => {
+    write_file("a.plan", text.replace("\n", "\r\n"))
+    expect run_command("write a.plan out --seed 7") == CommandResult { stdout }
+    deck = read_file("out/run-1-deck.csv") else panic("every run has a deck")
+    expect deck.lines()[1..3] == ["Mill Lane,1,Mill,4,10", "Elm St,7,North,4,4"]
+
+    again = run_command("write a.plan out")
+    expect again.exit_code == 3 and again.stdout == "" and again.stderr.contains("exists")
+    expect read_file("out/run-1-deck.csv") == deck
   })
 }
 
@@ -668,6 +706,31 @@ test "with own bins, a run that one pass can sort takes only one" with scenarios
     Run 1: 5 stops, 1 pass
       Route Ash: 2 stops, 2 addresses
       Route Birch: 3 stops, 3 addresses
+
+    """
+
+  with_tool(() => expect_summary(text, summary))
+}
+
+test "own bins takes a second run sooner than a pass that the stops don't require" with scenarios {
+  text = """
+    bins 3
+    passes 3
+    own bins
+    route A
+      both 1 to 4 Ash St
+    route B
+      both 1 to 4 Bay St
+    """
+
+  summary = """
+    Separation 1: runs 1 to 2
+      Bin 1: run 1, 4 stops
+      Bin 2: run 2, 4 stops
+    Run 1: 4 stops, 2 passes
+      Route A: 4 stops, 4 addresses
+    Run 2: 4 stops, 2 passes
+      Route B: 4 stops, 4 addresses
 
     """
 

@@ -10,6 +10,17 @@ test "a stretch that could never fit is refused without being expanded" {
   }
 }
 
+test "one stop too many is refused on the route's line, and two on the stretch's" {
+  (stop_count, line, message) = each(
+    (10, 3, "route A has 10 stops, which take 3 passes with 3 free bins, but the plan allows 2"),
+    (11, 4, "this stretch has too many stops for 2 passes with 3 free bins"),
+  )
+
+  expect Plan.from_text("bins 3\npasses 2\nroute A\nboth 1 to {stop_count} Elm St") fails Refusal {
+    problems: [Problem { line, message }],
+  }
+}
+
 test "a mistyped number is refused, even if the machine could sort that many stops" {
   stretch = each("both 0 to 9223372036854775807", "even 8 to 294967296", "odd 19999999 to 1")
   expect Plan.from_text("bins 3333\npasses 6\nroute A\n{stretch} Elm St") fails Refusal {

@@ -351,9 +351,18 @@ test "names with a half are the same just if a person reads the same numbers" {
 }
 
 test "a street is refused with ½ just as it is with 1/2" {
-  street = each("½ Rd", "25 ½ Rd", "½-Mile Rd", "Elm St add ½ after 1", "Elm St ½ to 9")
+  street = each(
+    "½ Rd",
+    "25 ½ Rd",
+    "½-Mile Rd",
+    "Elm St add ½ after 1",
+    "Elm St ½ to 9",
+    "Rd ½\u{665} to 9",
+  )
   typed = "bins 2\nroute A\nat 1 {street}"
   expect refusal(typed) == refusal(typed.replace("½", "1/2"))
+  expect refusal("bins 40\nroute A\nodd 1 to 9 Elm St add ½ after 1")
+    == "3: an exception needs a line of its own"
 }
 
 test "names are the same however a mark is typed, and differ if it's another mark" {

@@ -1,5 +1,6 @@
 // Reads the planner's file. README.md describes its lines.
 import unicode
+import ./lines { Line }
 import ./machine { Machine }
 import ./problem { Problem }
 import ./routes { Description }
@@ -12,9 +13,6 @@ const default_passes = 3
 const default_spread = 1
 
 pub data PlanFile { machine: Machine, own_bins: Bool, routes: List<Description> }
-
-// A line of the file, in words. Its comment, if it has one, starts with the #.
-data Line { number: Int, keyword: Text, rest: List<Text>, comment: Text }
 
 data Number { line: Int, value: Int }
 data Spelling { line: Int, name: StreetName }
@@ -34,7 +32,7 @@ type Reader {
 pub fn parse(text: Str) -> PlanFile {
   var reader = Reader {}
   for index, typed in text.lines() {
-    if split_line(index + 1, typed) is some(line) { reader.read_line(line) }
+    if lines.split(index + 1, typed) is some(line) { reader.read_line(line) }
   }
 
   built = reader.machine()
@@ -45,42 +43,21 @@ pub fn parse(text: Str) -> PlanFile {
   PlanFile { machine: built, own_bins: reader.own_bins_line is not none, routes: reader.routes }
 }
 
-// Returns none for a blank line or a comment. Within a line, a # before a digit doesn't begin a
-// comment, since a route's name may be North #5.
-fn split_line(number: Int, typed: Str) -> Line? {
-  words = spelling.words(typed)
-  if (try words.first()).starts_with("#") and not has_line_break(typed) { return none }
-  if typed.chars.any(char => char != '\t' and char.is_unsafe_to_print()) {
-    fail Problem { line: number, message: "this line has a control character" }
-  }
-
-  end = words.find_where(word => word.starts_with("#") and word.get(1) is not some('0'..='9'))
-    else words.size
-  comment = words[end..].join(" ")
-  Line { number, keyword: words[0].lower_ascii(), rest: words[1..end], comment }
-}
-
-// An editor may show what follows one of these on a new line, so a comment mustn't hide it.
-fn has_line_break(typed: Str) -> Bool {
-  unicode.trim(typed).chars
-    .any(char => char is '\r' | '\u{b}' | '\u{c}' | '\u{85}' | '\u{2028}' | '\u{2029}')
-}
-
 fn Reader.read_line(edit self, line: Line) {
   match line.keyword {
-    "bins" => @bins = line.setting(@bins)
-    "passes" => @passes = line.setting(@passes)
-    "spread" => @spread = line.setting(@spread)
+    "bins" => @bins = read_setting(line, @bins)
+    "passes" => @passes = read_setting(line, @passes)
+    "spread" => @spread = read_setting(line, @spread)
     "own" => @set_own_bins(line)
-    "reserve" => @reserved.append(line.reserved_bins())
+    "reserve" => @reserved.append(reserved_bins(line))
     "route" => @start_route(line)
     "odd" => @add_walk(line, :odd)
     "even" => @add_walk(line, :even)
     "both" => @add_walk(line, :both)
     "at" => @add_single(line)
-    "skip" => @add_exception(line, line.skip())
-    "add" => @add_exception(line, line.add())
-    "together" => @add_exception(line, line.together())
+    "skip" => @add_exception(line, read_skip(line))
+    "add" => @add_exception(line, read_add(line))
+    "together" => @add_exception(line, read_together(line))
     else => {
       keywords =
         "bins, reserve, passes, spread, own, route, odd, even, both, at, skip, add or together"
@@ -115,8 +92,8 @@ fn Reader.add_walk(edit self, line: Line, side: Side) {
     fail line.expected("NUMBER to NUMBER STREET")
   }
 
-  from = line.house_number(line.rest[0], side)
-  to = line.house_number(line.rest[2], side)
+  from = read_end(line, line.rest[0], side)
+  to = read_end(line, line.rest[2], side)
   if (to - from).abs() > stretches.max_span {
     fail line.problem(
       "a stretch's ends can't be more than {stretches.max_span.with_commas()} apart"
@@ -136,8 +113,8 @@ fn Reader.add_stretch(edit self, line: Line, houses: Houses, street_words: [Text
   name = street_words.join(" ")
   key = spelling.name_key(name)
   if key.is_empty() { fail line.problem("this stretch has no street") }
-  line.refuse_strays(name.replace("½", "1/2"))
-  line.refuse_unclear_comment(name)
+  refuse_strays(line, name.replace("½", "1/2"))
+  refuse_unclear_comment(line, name)
   if spelling.starts_with_fraction(name) {
     fail line.problem(
       "a street's name can't begin with a fraction. Write the house as one word, as in 12-1/2"
@@ -168,7 +145,7 @@ fn add_spelling(edit kept: List<Spelling>, take typed: Spelling) {
 
 // Taken as part of the name, "(skip 13)" or "and 21 to 29" would make a new street, and might hide
 // an overlap.
-fn Line.refuse_strays(self, street: Str) {
+fn refuse_strays(line: Line, street: Str) {
   parts = unicode
     .split_where(street, char => char.is_space() or unicode.is_punctuation_or_symbol(char))
     .filter(part => not part.is_empty())
@@ -176,21 +153,21 @@ fn Line.refuse_strays(self, street: Str) {
     if not parts[at + 1][0].is_digit() { continue }
     keyword = parts[at].lower_ascii()
     if keyword is "skip" | "add" | "together" | "except" {
-      fail @problem("an exception needs a line of its own")
+      fail line.problem("an exception needs a line of its own")
     }
 
     // The street comes straight after a house, so that's what its first word follows.
     if keyword == "to" and (at == 0 or parts[at - 1][0].is_digit()) {
-      fail @problem("each range of houses needs an odd, even or both line of its own")
+      fail line.problem("each range of houses needs an odd, even or both line of its own")
     }
   }
 }
 
 // Nothing tells the comment in "Elm St #13 is vacant" from the name in "County Road # 5".
-fn Line.refuse_unclear_comment(self, street: Str) {
-  opening = @comment.trim_prefix("#").trim_start().chars.first()
+fn refuse_unclear_comment(line: Line, street: Str) {
+  opening = line.comment.trim_prefix("#").trim_start().chars.first()
   if street.has('#') or (opening is some(char) and unicode.is_digit(char)) {
-    fail @problem(
+    fail line.problem(
       "a street's name can't have a #, and a comment here needs a space before its # and "
         + `can't begin with a digit. Write "County Road 5" or "Elm St # No. 13 is vacant"`
     )
@@ -225,47 +202,47 @@ fn Reader.reserve_problem(self, bin: Int, reason: Str) -> Problem {
   Problem { line, message: "bin {bin} {reason}" }
 }
 
-fn Line.setting(self, earlier: Number?) -> Number {
+fn read_setting(line: Line, earlier: Number?) -> Number {
   if earlier is some(set) {
-    fail @problem("{@keyword} is already set on line {set.line}")
+    fail line.problem("{line.keyword} is already set on line {set.line}")
   }
 
-  [word] = @rest else fail @expected("NUMBER")
-  Number { line: @number, value: @whole_number(word) }
+  [word] = line.rest else fail line.expected("NUMBER")
+  Number { line: line.number, value: line.whole_number(word) }
 }
 
-fn Line.reserved_bins(self) -> List<Number> {
-  bins = @list_items(@rest)
-  if bins.is_empty() { fail @expected("BIN...") }
-  bins.map(word => Number { line: @number, value: @whole_number(word) })
+fn reserved_bins(line: Line) -> List<Number> {
+  bins = list_items(line, line.rest)
+  if bins.is_empty() { fail line.expected("BIN...") }
+  bins.map(word => Number { line: line.number, value: line.whole_number(word) })
 }
 
-fn Line.skip(self) -> Change {
-  houses = @houses(@rest)
-  if houses.is_empty() { fail @expected("HOUSE...") }
+fn read_skip(line: Line) -> Change {
+  houses = read_houses(line, line.rest)
+  if houses.is_empty() { fail line.expected("HOUSE...") }
   :skip(houses)
 }
 
-fn Line.add(self) -> Change {
-  malformed = @expected("HOUSE... before|after HOUSE")
-  [.., place_word, neighbor] = @rest else fail malformed
+fn read_add(line: Line) -> Change {
+  malformed = line.expected("HOUSE... before|after HOUSE")
+  [.., place_word, neighbor] = line.rest else fail malformed
   place = Place.from_name(place_word.lower_ascii()) else fail malformed
-  houses = @houses(@rest[..@rest.size - 2])
+  houses = read_houses(line, line.rest[..line.rest.size - 2])
   if houses.is_empty() { fail malformed }
-  :add(houses, place, @house(neighbor))
+  :add(houses, place, line.house(neighbor))
 }
 
-fn Line.together(self) -> Change {
-  houses = @houses(@rest)
-  if houses.size < 2 { fail @expected("HOUSE HOUSE...") }
+fn read_together(line: Line) -> Change {
+  houses = read_houses(line, line.rest)
+  if houses.size < 2 { fail line.expected("HOUSE HOUSE...") }
   :together(houses[0], houses[1..])
 }
 
 // The items of a list have spaces or commas between them, but 1,203 could be one item or two.
-fn Line.list_items(self, words: [Text]) -> List<Text> {
+fn list_items(line: Line, words: [Text]) -> List<Text> {
   if words.first_where(word => has_comma_between_digits(word)) is some(unclear) {
     advice = "Leave it out of one number, as in 1203, or put a space after it, as in 3, 5"
-    fail @problem("\"{unclear}\" has a comma between digits. {advice}")
+    fail line.problem("\"{unclear}\" has a comma between digits. {advice}")
   }
 
   spelling.words(words.join(" ").replace(",", " "))
@@ -279,44 +256,28 @@ fn has_comma_between_digits(word: Str) -> Bool {
   false
 }
 
-fn Line.houses(self, words: [Text]) -> List<Text> {
-  houses = @list_items(words).map(word => @house(word))
-  @refuse_loose_halves(words)
+fn read_houses(line: Line, words: [Text]) -> List<Text> {
+  houses = list_items(line, words).map(word => line.house(word))
+  refuse_loose_halves(line, words)
   houses
 }
 
 // With no comma between them, 11 1/2 could be one house or two.
-fn Line.refuse_loose_halves(self, words: [Text]) {
+fn refuse_loose_halves(line: Line, words: [Text]) {
   for between_commas in words.join(" ").split(',') {
     items = between_commas.words().list()
     for at in 1..items.size {
       whole = items[at - 1]
       if items[at] == "1/2" and spelling.is_number(whole) {
         advice = "Write {whole}-1/2 for one, or {whole}, 1/2 for two"
-        fail @problem("\"{whole} 1/2\" could be one house or two. {advice}")
+        fail line.problem("\"{whole} 1/2\" could be one house or two. {advice}")
       }
     }
   }
 }
 
-fn Line.house(self, word: Str) -> Text {
-  spelling.house(word) else fail @problem("\"{word}\" isn't a house, such as 12, 12A or 7/2")
-}
-
-fn Line.house_number(self, word: Str, side: Side) -> HouseNumber {
-  number = @whole_number(word)
-  if not side.has(number) { fail @problem("{number} isn't on the {side.name} side") }
+fn read_end(line: Line, word: Str, side: Side) -> HouseNumber {
+  number = line.whole_number(word)
+  if not side.has(number) { fail line.problem("{number} isn't on the {side.name} side") }
   number
 }
-
-fn Line.whole_number(self, word: Str) -> Int {
-  if not word.bytes.all(byte => byte.is_digit()) {
-    fail @problem("\"{word}\" isn't a whole number")
-  }
-
-  word.parse_digits(10) else fail @problem("{word} is too large")
-}
-
-fn Line.expected(self, operands: Str) -> Problem { @problem("expected \"{@keyword} {operands}\"") }
-
-fn Line.problem(self, message: Str) -> Problem { Problem { line: @number, message } }

@@ -1,6 +1,7 @@
 // Reads the planner's file. README.md describes its lines.
 import unicode
 import ./lines { Line }
+import ./lists
 import ./machine { Machine }
 import ./problem { Problem }
 import ./routes { Description }
@@ -212,13 +213,13 @@ fn read_setting(line: Line, earlier: Number?) -> Number {
 }
 
 fn reserved_bins(line: Line) -> List<Number> {
-  bins = list_items(line, line.rest)
+  bins = lists.bins(line, line.rest)
   if bins.is_empty() { fail line.expected("BIN...") }
-  bins.map(word => Number { line: line.number, value: line.whole_number(word) })
+  bins.map(bin => Number { line: line.number, value: bin })
 }
 
 fn read_skip(line: Line) -> Change {
-  houses = read_houses(line, line.rest)
+  houses = lists.houses(line, line.rest)
   if houses.is_empty() { fail line.expected("HOUSE...") }
   :skip(houses)
 }
@@ -227,53 +228,15 @@ fn read_add(line: Line) -> Change {
   malformed = line.expected("HOUSE... before|after HOUSE")
   [.., place_word, neighbor] = line.rest else fail malformed
   place = Place.from_name(place_word.lower_ascii()) else fail malformed
-  houses = read_houses(line, line.rest[..line.rest.size - 2])
+  houses = lists.houses(line, line.rest[..line.rest.size - 2])
   if houses.is_empty() { fail malformed }
   :add(houses, place, line.house(neighbor))
 }
 
 fn read_together(line: Line) -> Change {
-  houses = read_houses(line, line.rest)
+  houses = lists.houses(line, line.rest)
   if houses.size < 2 { fail line.expected("HOUSE HOUSE...") }
   :together(houses[0], houses[1..])
-}
-
-// The items of a list have spaces or commas between them, but 1,203 could be one item or two.
-fn list_items(line: Line, words: [Text]) -> List<Text> {
-  if words.first_where(word => has_comma_between_digits(word)) is some(unclear) {
-    advice = "Leave it out of one number, as in 1203, or put a space after it, as in 3, 5"
-    fail line.problem("\"{unclear}\" has a comma between digits. {advice}")
-  }
-
-  spelling.words(words.join(" ").replace(",", " "))
-}
-
-fn has_comma_between_digits(word: Str) -> Bool {
-  for at in 1..word.size - 1 {
-    if word[at] == ',' and word[at - 1].is_digit() and word[at + 1].is_digit() { return true }
-  }
-
-  false
-}
-
-fn read_houses(line: Line, words: [Text]) -> List<Text> {
-  houses = list_items(line, words).map(word => line.house(word))
-  refuse_loose_halves(line, words)
-  houses
-}
-
-// With no comma between them, 11 1/2 could be one house or two.
-fn refuse_loose_halves(line: Line, words: [Text]) {
-  for between_commas in words.join(" ").split(',') {
-    items = between_commas.words().list()
-    for at in 1..items.size {
-      whole = items[at - 1]
-      if items[at] == "1/2" and spelling.is_number(whole) {
-        advice = "Write {whole}-1/2 for one, or {whole}, 1/2 for two"
-        fail line.problem("\"{whole} 1/2\" could be one house or two. {advice}")
-      }
-    }
-  }
 }
 
 fn read_end(line: Line, word: Str, side: Side) -> HouseNumber {

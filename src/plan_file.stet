@@ -5,25 +5,18 @@ import ./lists
 import ./machine { Machine }
 import ./problem { Problem }
 import ./routes { Description }
+import ./settings { Settings }
 import ./spelling
 import ./stretches {
   Change, Exception, HouseNumber, Houses, Place, Side, StreetName, Stretch, Walk,
 }
 
-const default_passes = 3
-const default_spread = 1
-
 pub data PlanFile { machine: Machine, own_bins: Bool, routes: List<Description> }
 
-data Number { line: Int, value: Int }
 data Spelling { line: Int, name: StreetName }
 
 type Reader {
-  bins: Number? = none,
-  passes: Number? = none,
-  spread: Number? = none,
-  own_bins_line: Int? = none,
-  reserved: List<Number> = [],
+  settings: Settings = Settings(),
   routes: List<Description> = [],
   route_lines: Map<Text, Int> = Map(),         // By the key of each route's name.
   streets: Map<Text, List<Spelling>> = Map(),  // What add_spelling keeps, by each street's key.
@@ -36,21 +29,21 @@ pub fn parse(text: Str) -> PlanFile {
     if lines.split(index + 1, typed) is some(line) { reader.read_line(line) }
   }
 
-  built = reader.machine()
+  built = reader.settings.machine()
   if reader.routes.is_empty() {
     fail Problem { line: none, message: "the plan has no routes" }
   }
 
-  PlanFile { machine: built, own_bins: reader.own_bins_line is not none, routes: reader.routes }
+  PlanFile { machine: built, own_bins: reader.settings.own_bins(), routes: reader.routes }
 }
 
 fn Reader.read_line(edit self, line: Line) {
   match line.keyword {
-    "bins" => @bins = read_setting(line, @bins)
-    "passes" => @passes = read_setting(line, @passes)
-    "spread" => @spread = read_setting(line, @spread)
-    "own" => @set_own_bins(line)
-    "reserve" => @reserved.append(reserved_bins(line))
+    "bins" => @settings.set_bins(line)
+    "passes" => @settings.set_passes(line)
+    "spread" => @settings.set_spread(line)
+    "own" => @settings.set_own_bins(line)
+    "reserve" => @settings.reserve(line)
     "route" => @start_route(line)
     "odd" => @add_walk(line, :odd)
     "even" => @add_walk(line, :even)
@@ -65,15 +58,6 @@ fn Reader.read_line(edit self, line: Line) {
       fail line.problem("a line begins with {keywords}, and not with \"{line.keyword}\"")
     }
   }
-}
-
-fn Reader.set_own_bins(edit self, line: Line) {
-  if line.rest.join(" ").lower_ascii() != "bins" { fail line.expected("bins") }
-  if @own_bins_line is some(earlier) {
-    fail line.problem("own bins is already set on line {earlier}")
-  }
-
-  @own_bins_line = line.number
 }
 
 fn Reader.start_route(edit self, line: Line) {
@@ -180,42 +164,6 @@ fn Reader.add_exception(edit self, line: Line, change: Change) {
   edit route = @routes.last() else fail misplaced
   edit stretch = route.stretches.last() else fail misplaced
   stretch.exceptions.push(Exception { line: line.number, change })
-}
-
-fn Reader.machine(self) -> Machine {
-  bins = @bins
-    else fail Problem { line: none, message: "the plan needs a line such as \"bins 40\"" }
-  reserved = @reserved.map(bin => bin.value)
-  passes = @passes?.value else default_passes
-  Machine(bins.value, reserved, passes, @spread?.value else default_spread) catch e {
-    fail match e {
-      :no_such_bin(bin) => @reserve_problem(bin, "isn't among bins 1 to {bins.value}")
-      :reserved_twice(bin) => @reserve_problem(bin, "is already reserved")
-      :too_few_bins => Problem { line: bins.line, message: "sorting takes at least 2 free bins" }
-      :no_passes => Problem { line: @passes?.line, message: "sorting takes at least 1 pass" }
-      :no_spread => Problem { line: @spread?.line, message: "a run takes at least 1 bin" }
-    }
-  }
-}
-
-fn Reader.reserve_problem(self, bin: Int, reason: Str) -> Problem {
-  line = @reserved.last_where(number => number.value == bin)?.line
-  Problem { line, message: "bin {bin} {reason}" }
-}
-
-fn read_setting(line: Line, earlier: Number?) -> Number {
-  if earlier is some(set) {
-    fail line.problem("{line.keyword} is already set on line {set.line}")
-  }
-
-  [word] = line.rest else fail line.expected("NUMBER")
-  Number { line: line.number, value: line.whole_number(word) }
-}
-
-fn reserved_bins(line: Line) -> List<Number> {
-  bins = lists.bins(line, line.rest)
-  if bins.is_empty() { fail line.expected("BIN...") }
-  bins.map(bin => Number { line: line.number, value: bin })
 }
 
 fn read_skip(line: Line) -> Change {

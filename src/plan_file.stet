@@ -1,5 +1,4 @@
 // Reads the planner's file. README.md describes its lines.
-import unicode
 import ./lines { Line }
 import ./lists
 import ./machine { Machine }
@@ -7,6 +6,7 @@ import ./problem { Problem }
 import ./routes { Description }
 import ./settings { Settings }
 import ./spelling
+import ./street_names
 import ./stretches {
   Change, Exception, HouseNumber, Houses, Place, Side, StreetName, Stretch, Walk,
 }
@@ -98,13 +98,7 @@ fn Reader.add_stretch(edit self, line: Line, houses: Houses, street_words: [Text
   name = street_words.join(" ")
   key = spelling.name_key(name)
   if key.is_empty() { fail line.problem("this stretch has no street") }
-  refuse_strays(line, name.replace("½", "1/2"))
-  refuse_unclear_comment(line, name)
-  if spelling.starts_with_fraction(name) {
-    fail line.problem(
-      "a street's name can't begin with a fraction. Write the house as one word, as in 12-1/2"
-    )
-  }
+  street_names.refuse_unclear(line, name)
 
   edit spellings = @streets.get_or_insert(key, [])
   add_spelling(edit spellings, Spelling { line: line.number, name })
@@ -126,37 +120,6 @@ fn add_spelling(edit kept: List<Spelling>, take typed: Spelling) {
   }
 
   if kept.size < 2 { kept.push(typed) }  // See spelling.two_wordings_stand_for_all.
-}
-
-// Taken as part of the name, "(skip 13)" or "and 21 to 29" would make a new street, and might hide
-// an overlap.
-fn refuse_strays(line: Line, street: Str) {
-  parts = unicode
-    .split_where(street, char => char.is_space() or unicode.is_punctuation_or_symbol(char))
-    .filter(part => not part.is_empty())
-  for at in 0..parts.size - 1 {
-    if not parts[at + 1][0].is_digit() { continue }
-    keyword = parts[at].lower_ascii()
-    if keyword is "skip" | "add" | "together" | "except" {
-      fail line.problem("an exception needs a line of its own")
-    }
-
-    // The street comes straight after a house, so that's what its first word follows.
-    if keyword == "to" and (at == 0 or parts[at - 1][0].is_digit()) {
-      fail line.problem("each range of houses needs an odd, even or both line of its own")
-    }
-  }
-}
-
-// Nothing tells the comment in "Elm St #13 is vacant" from the name in "County Road # 5".
-fn refuse_unclear_comment(line: Line, street: Str) {
-  opening = line.comment.trim_prefix("#").trim_start().chars.first()
-  if street.has('#') or (opening is some(char) and unicode.is_digit(char)) {
-    fail line.problem(
-      "a street's name can't have a #, and a comment here needs a space before its # and "
-        + `can't begin with a digit. Write "County Road 5" or "Elm St # No. 13 is vacant"`
-    )
-  }
 }
 
 fn Reader.add_exception(edit self, line: Line, change: Change) {

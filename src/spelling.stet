@@ -17,7 +17,7 @@ pub fn words(line: Str) -> List<Text> {
 pub fn name_key(name: Str) -> Text {
   var key = "", previous = Char(' '), is_after_gap = false
   for char in folded(name).chars {
-    if char.is_space() or char is '.' | ',' {
+    if is_gap(char) {
       is_after_gap = true
       continue
     }
@@ -56,13 +56,13 @@ pub proof fn two_wordings_stand_for_all(first: Wording, second: Wording, a: Word
   claim a.agrees_with(b)
 }
 
-// True if the name's first word is ½, or a fraction such as 1/2. A period or comma ends a word.
-pub fn starts_with_fraction(name: Str) -> Bool {
-  if not name.has('/') and not name.contains("½") { return false }  // Finding words is slow.
-  word = wording(name).parted.first() else return false
-  (top, some(bottom)) = word.cut('/') else return false
-  is_number(top) and is_number(bottom)
+// Returns the name's first word, folded.
+pub fn first_word(name: Str) -> Text? {
+  plain = folded(name)
+  unicode.split_where(plain, is_gap).first_where(word => not word.is_empty())
 }
+
+fn is_gap(char: Char) -> Bool { char.is_space() or char is '.' | ',' }
 
 pub fn is_number(word: Str) -> Bool { not word.is_empty() and word.chars.all(unicode.is_digit) }
 

@@ -1,4 +1,5 @@
-// Reads the planner's file. README.md describes its lines.
+// Reads the planner's file into a machine and the descriptions of its routes. README.md describes
+// its lines.
 import ./lines { Line }
 import ./lists
 import ./machine { Machine }
@@ -6,20 +7,16 @@ import ./problem { Problem }
 import ./routes { Description }
 import ./settings { Settings }
 import ./spelling
-import ./street_names
-import ./stretches {
-  Change, Exception, HouseNumber, Houses, Place, Side, StreetName, Stretch, Walk,
-}
+import ./streets { Streets }
+import ./stretches { Change, Exception, HouseNumber, Houses, Place, Side, Stretch, Walk }
 
 pub data PlanFile { machine: Machine, own_bins: Bool, routes: List<Description> }
-
-data Spelling { line: Int, name: StreetName }
 
 type Reader {
   settings: Settings = Settings(),
   routes: List<Description> = [],
-  route_lines: Map<Text, Int> = Map(),         // By the key of each route's name.
-  streets: Map<Text, List<Spelling>> = Map(),  // What add_spelling keeps, by each street's key.
+  route_lines: Map<Text, Int> = Map(),  // By the key of each route's name.
+  streets: Streets = Streets(),
 }
 
 // Fails with one problem, which needn't be the earliest in the file.
@@ -88,6 +85,12 @@ fn Reader.add_walk(edit self, line: Line, side: Side) {
   @add_stretch(line, :walk(Walk { side, from, to }), line.rest[3..])
 }
 
+fn read_end(line: Line, word: Str, side: Side) -> HouseNumber {
+  number = line.whole_number(word)
+  if not side.has(number) { fail line.problem("{number} isn't on the {side.name} side") }
+  number
+}
+
 fn Reader.add_single(edit self, line: Line) {
   if line.rest.size < 2 { fail line.expected("HOUSE STREET") }
   @add_stretch(line, :single(line.house(line.rest[0])), line.rest[1..])
@@ -95,31 +98,8 @@ fn Reader.add_single(edit self, line: Line) {
 
 fn Reader.add_stretch(edit self, line: Line, houses: Houses, street_words: [Text]) {
   edit route = @routes.last() else fail line.problem("a stretch has to come after a route's line")
-  name = street_words.join(" ")
-  key = spelling.name_key(name)
-  if key.is_empty() { fail line.problem("this stretch has no street") }
-  street_names.refuse_unclear(line, name)
-
-  edit spellings = @streets.get_or_insert(key, [])
-  add_spelling(edit spellings, Spelling { line: line.number, name })
-  route.stretches.push(Stretch { line: line.number, street: spellings[0].name, houses })
-}
-
-// Refuses a spelling unless it agrees with every earlier one that has its key. Mc Donald St may be
-// McDonald St, but S Park St isn't Spark St. Only the planner can say.
-fn add_spelling(edit kept: List<Spelling>, take typed: Spelling) {
-  if kept.any(earlier => earlier.name == typed.name) { return }  // Finding words is slow.
-  for earlier in kept {
-    (typed_words, earlier_words) = (spelling.wording(typed.name), spelling.wording(earlier.name))
-    if typed_words == earlier_words { return }
-    if not typed_words.agrees_with(earlier_words) {
-      question = "is {typed.name} the same street as {earlier.name} on line {earlier.line}?"
-      advice = "Type them alike, or make them differ by more than spacing"
-      fail Problem { line: typed.line, message: "{question} {advice}" }
-    }
-  }
-
-  if kept.size < 2 { kept.push(typed) }  // See spelling.two_wordings_stand_for_all.
+  street = @streets.identify(line, street_words.join(" "))
+  route.stretches.push(Stretch { line: line.number, street, houses })
 }
 
 fn Reader.add_exception(edit self, line: Line, change: Change) {
@@ -148,10 +128,4 @@ fn read_together(line: Line) -> Change {
   houses = lists.houses(line, line.rest)
   if houses.size < 2 { fail line.expected("HOUSE HOUSE...") }
   :together(houses[0], houses[1..])
-}
-
-fn read_end(line: Line, word: Str, side: Side) -> HouseNumber {
-  number = line.whole_number(word)
-  if not side.has(number) { fail line.problem("{number} isn't on the {side.name} side") }
-  number
 }

@@ -31,31 +31,6 @@ pub fn name_key(name: Str) -> Text {
   key
 }
 
-// A name's words, read in both ways. Periods and commas may part words, as in St.John, or count for
-// nothing, as in N.W.
-pub data Wording { parted: List<Text>, joined: List<Text> }
-
-pub fn wording(name: Str) -> Wording {
-  plain = folded(name).replace(",", ".")
-  parted = words(plain.replace(".", " "))
-  joined = if plain.has('.') { words(plain.replace(".", "")) } else { parted }
-  Wording { parted, joined }
-}
-
-// Two names that agree with a third needn't agree: S.Park St could be S Park St or Spark St.
-pub fn Wording.agrees_with(self, other: Wording) -> Bool {
-  @parted == other.parted or @joined == other.joined
-}
-
-// Two wordings that differ but agree settle how the marks are read, so any others that agree with
-// both also agree with each other.
-pub proof fn two_wordings_stand_for_all(first: Wording, second: Wording, a: Wording, b: Wording) {
-  require first != second and first.agrees_with(second)
-  require a.agrees_with(first) and a.agrees_with(second)
-  require b.agrees_with(first) and b.agrees_with(second)
-  claim a.agrees_with(b)
-}
-
 // Returns the name's first word, folded.
 pub fn first_word(name: Str) -> Text? {
   plain = folded(name)
@@ -68,7 +43,7 @@ pub fn is_number(word: Str) -> Bool { not word.is_empty() and word.chars.all(uni
 
 // Evens out case, and what a word processor puts in: invisible characters, ½ and other forms of
 // punctuation.
-fn folded(name: Str) -> Text {
+pub fn folded(name: Str) -> Text {
   if name.is_ascii() and not name.has('`') { return unicode.name_key(name) }  // This is quicker.
   var plain = ""
   for char in name.chars {

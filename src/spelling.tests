@@ -1,4 +1,7 @@
-fn chars_where(is_wanted: fn(Char) -> Bool) -> List<Char> {
+// Which houses are the same, and which are refused. streets.tests has the same for names.
+import ./plan_file { parse }
+
+pub fn chars_where(is_wanted: fn(Char) -> Bool) -> List<Char> {
   var chars = List<Char>()
   for code in 0..=0x10ffff {
     if Char.of(u32(code)) is some(char) and is_wanted(char) { chars.push(char) }
@@ -38,4 +41,37 @@ test "a dotted I is one character however it's typed, and isn't I" {
 
 test "an accent or a vowel sign that isn't on a letter is refused" {
   expect house("{each("12", "12/", "12A-", "12A3", "12½")}{each("\u{301}", "\u{940}")}") is none
+}
+
+// Reads the house in each place where a line can have one, and returns what the files would call
+// it.
+fn house_in_each_place(typed: Str) -> Text {
+  line = each(
+    "at {typed} Oak St",
+    "skip 7A {typed}",
+    "add {typed}, 7A after 9",
+    "add 7A before {typed}",
+    "together {typed} 7A",
+    "together 7A,{typed}",
+  )
+  file = parse("bins 2\nroute A\nat 9 Elm St\n{line}")
+  if file.routes[0].stretches.get(1)?.houses is some(:single(house)) { return house }
+  match file.routes[0].stretches[0].exceptions[0].change {
+    :skip(houses) => houses[1]
+    :add(houses, :after, _) => houses[0]
+    :add(_, :before, neighbor) => neighbor
+    :together(first, others) => if first == "7A" { others[0] } else { first }
+  }
+}
+
+test "a house with a half has one name on every kind of line, however the half is typed" {
+  (typed_start, start) = each(("12", "12"), ("012", "12"), ("0", "0"), ("7b", "7B"), ("5-9", "5-9"))
+  (typed_end, end) = each(("", ""), ("a", "A"), ("-A", "-A"), ("/3", "/3"))
+  typed = "{typed_start}{each("½", "-½", "-1/2")}{typed_end}"
+  expect house_in_each_place(typed) == "{start}-1/2{end}"
+}
+
+test "a house's half never runs into a digit" {
+  (typed, house) = each(("121/2", "121/2"), ("12½3", "12-1/2-3"), ("12½½", "12-1/2-1/2"))
+  expect house_in_each_place(typed) == house
 }

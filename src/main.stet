@@ -85,7 +85,7 @@ fn report(failure: Failure) -> u8 {
   }
 }
 
-fn main() -> u8 {
+pub fn main() -> u8 {
   options = cli.read<Options>("mailsort") catch e { return cli.report(e) }
   run(options.command) catch failure { return report(failure) }
   0

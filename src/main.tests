@@ -1,9 +1,10 @@
-// These tests run the real main on a simulated machine.
+// The command line: its options, its exit codes, and how it saves a folder.
 import server/scenarios {
   CommandResult, check_all_or_nothing, check_concurrent, read_file, run_command, write_file,
 }
-
-const example: Str = embed "../examples/millbrook.plan"
+import ./commands {
+  example, expect_overlap, expect_refused, expect_summary, with_tool, written_addresses,
+}
 
 const example_summary = """
   Separation 1: runs 1 to 2
@@ -18,10 +19,6 @@ const example_summary = """
   """
 
 const small_plan = "bins 2\nroute A\nat 1 Oak St"
-
-fn with_tool(scene: fn()) {
-  scenarios.run(main, autostart: false, files: [("town", example)], scene)
-}
 
 test "check lists the runs" with scenarios {
   with_tool(() => {
@@ -161,15 +158,6 @@ test "two plans written at once to one folder aren't mixed" with scenarios {
   })
 }
 
-// Both commands have to refuse the plan in the same words, and write nothing.
-fn expect_refused(text: Str, line: Int, message: Str) {
-  write_file("a.plan", text)
-  refused = CommandResult { exit_code: 1, stderr: "a.plan:{line}: {message}\n" }
-  expect run_command("check a.plan") == refused
-  expect run_command("write a.plan out") == refused
-  expect read_file("out/addresses.csv") is none
-}
-
 test "a # that could be part of a street's name or begin a comment is refused" with scenarios {
   stretch = each(
     "odd 1 to 19 Elm St #13 is vacant",
@@ -243,291 +231,6 @@ test "comments, fractions, shared stops and lists are accepted when they're clea
 
     expect run_command("check a.plan") == CommandResult { stdout }
   })
-}
-
-fn expect_summary(text: Str, stdout: Str) {
-  write_file("a.plan", text)
-  expect run_command("check a.plan") == CommandResult { stdout }
-  expect run_command("write a.plan out") == CommandResult { stdout }
-}
-
-test "a separation gives each run a free bin, if there are enough" with scenarios {
-  text = """
-    bins 40
-    passes 2
-    reserve 1 3
-    route A
-      both 1 to 700 Ash St
-    route B
-      both 1 to 600 Bay St
-    route C
-      both 1 to 1200 Elm St
-    """
-
-  summary = """
-    Separation 1: runs 1 to 2
-      Bin 2: run 1, 1,300 stops
-      Bin 4: run 2, 1,200 stops
-    Run 1: 1,300 stops, 2 passes
-      Route A: 700 stops, 700 addresses
-      Route B: 600 stops, 600 addresses
-    Run 2: 1,200 stops, 2 passes
-      Route C: 1,200 stops, 1,200 addresses
-
-    """
-
-  with_tool(() => expect_summary(text, summary))
-}
-
-test "a bin with several runs feeds a separation of its own" with scenarios {
-  text = """
-    bins 4
-    passes 1
-    reserve 2
-    route A
-      both 1 to 3 Ash St
-    route B
-      both 1 to 2 Bay St
-    route C
-      both 1 to 1 Elm St
-    route D
-      both 1 to 3 Fir St
-    route E
-      both 1 to 3 Ivy St
-    route F
-      both 1 to 2 Oak St
-    route G
-      both 1 to 2 Yew St
-    """
-
-  summary = """
-    Separation 1: runs 1 to 6
-      Bin 1: run 1, 3 stops
-      Bin 3: runs 2 to 3, 6 stops
-      Bin 4: runs 4 to 6, 7 stops
-    Separation 2: runs 2 to 3
-      Bin 1: run 2, 3 stops
-      Bin 3: run 3, 3 stops
-    Separation 3: runs 4 to 6
-      Bin 1: run 4, 3 stops
-      Bin 3: run 5, 2 stops
-      Bin 4: run 6, 2 stops
-    Run 1: 3 stops, 1 pass
-      Route A: 3 stops, 3 addresses
-    Run 2: 3 stops, 1 pass
-      Route B: 2 stops, 2 addresses
-      Route C: 1 stop, 1 address
-    Run 3: 3 stops, 1 pass
-      Route D: 3 stops, 3 addresses
-    Run 4: 3 stops, 1 pass
-      Route E: 3 stops, 3 addresses
-    Run 5: 2 stops, 1 pass
-      Route F: 2 stops, 2 addresses
-    Run 6: 2 stops, 1 pass
-      Route G: 2 stops, 2 addresses
-
-    """
-
-  with_tool(() => expect_summary(text, summary))
-}
-
-test "separations are numbered by their first runs, each before those it feeds" with scenarios {
-  text = """
-    bins 2
-    passes 1
-    route A
-      both 1 to 2 Ash St
-    route B
-      both 1 to 1 Bay St
-    route C
-      both 1 to 2 Elm St
-    route D
-      both 1 to 2 Fir St
-    route E
-      both 1 to 2 Ivy St
-    route F
-      both 1 to 1 Oak St
-    route G
-      both 1 to 2 Yew St
-    """
-
-  summary = """
-    Separation 1: runs 1 to 7
-      Bin 1: runs 1 to 3, 5 stops
-      Bin 2: runs 4 to 7, 7 stops
-    Separation 2: runs 1 to 3
-      Bin 1: run 1, 2 stops
-      Bin 2: runs 2 to 3, 3 stops
-    Separation 3: runs 2 to 3
-      Bin 1: run 2, 1 stop
-      Bin 2: run 3, 2 stops
-    Separation 4: runs 4 to 7
-      Bin 1: runs 4 to 5, 4 stops
-      Bin 2: runs 6 to 7, 3 stops
-    Separation 5: runs 4 to 5
-      Bin 1: run 4, 2 stops
-      Bin 2: run 5, 2 stops
-    Separation 6: runs 6 to 7
-      Bin 1: run 6, 1 stop
-      Bin 2: run 7, 2 stops
-    Run 1: 2 stops, 1 pass
-      Route A: 2 stops, 2 addresses
-    Run 2: 1 stop, 1 pass
-      Route B: 1 stop, 1 address
-    Run 3: 2 stops, 1 pass
-      Route C: 2 stops, 2 addresses
-    Run 4: 2 stops, 1 pass
-      Route D: 2 stops, 2 addresses
-    Run 5: 2 stops, 1 pass
-      Route E: 2 stops, 2 addresses
-    Run 6: 1 stop, 1 pass
-      Route F: 1 stop, 1 address
-    Run 7: 2 stops, 1 pass
-      Route G: 2 stops, 2 addresses
-
-    """
-
-  with_tool(() => expect_summary(text, summary))
-}
-
-test "spare bins go to the runs with the most stops per bin" with scenarios {
-  text = """
-    bins 9
-    passes 2
-    spread 9
-    reserve 1 4
-    route A
-      both 1 to 30 Ash St
-        together 1 2 3
-    route B
-      both 1 to 29 Bay St
-    route C
-      both 1 to 29 Elm St
-    """
-
-  summary = """
-    Separation 1: runs 1 to 3
-      Bin 2: run 1, 14 stops
-      Bin 3: run 1, 14 stops
-      Bin 5: run 2, 10 stops
-      Bin 6: run 2, 10 stops
-      Bin 7: run 2, 9 stops
-      Bin 8: run 3, 15 stops
-      Bin 9: run 3, 14 stops
-    Run 1: 28 stops, 2 passes
-      Route A: 28 stops, 30 addresses
-    Run 2: 29 stops, 2 passes
-      Route B: 29 stops, 29 addresses
-    Run 3: 29 stops, 2 passes
-      Route C: 29 stops, 29 addresses
-
-    """
-
-  with_tool(() => expect_summary(text, summary))
-}
-
-test "a run gets no more bins than the spread, or than it has stops" with scenarios {
-  text = """
-    bins 9
-    passes 1
-    spread 3
-    route A
-      both 1 to 9 Ash St
-    route B
-      both 1 to 1 Bay St
-    route C
-      both 1 to 9 Elm St
-    """
-
-  summary = """
-    Separation 1: runs 1 to 3
-      Bin 1: run 1, 3 stops
-      Bin 2: run 1, 3 stops
-      Bin 3: run 1, 3 stops
-      Bin 4: run 2, 1 stop
-      Bin 5: run 3, 3 stops
-      Bin 6: run 3, 3 stops
-      Bin 7: run 3, 3 stops
-    Run 1: 9 stops, 1 pass
-      Route A: 9 stops, 9 addresses
-    Run 2: 1 stop, 1 pass
-      Route B: 1 stop, 1 address
-    Run 3: 9 stops, 1 pass
-      Route C: 9 stops, 9 addresses
-
-    """
-
-  with_tool(() => expect_summary(text, summary))
-}
-
-test "a later separation spreads its runs, though the first has no bins to spare" with scenarios {
-  text = """
-    bins 5
-    passes 1
-    spread 2
-    route A
-      both 1 to 5 Ash St
-    route B
-      both 1 to 4 Bay St
-    route C
-      both 1 to 3 Elm St
-    route D
-      both 1 to 4 Fir St
-    route E
-      both 1 to 4 Ivy St
-    route F
-      both 1 to 5 Oak St
-    """
-
-  summary = """
-    Separation 1: runs 1 to 6
-      Bin 1: run 1, 5 stops
-      Bin 2: run 2, 4 stops
-      Bin 3: run 3, 3 stops
-      Bin 4: run 4, 4 stops
-      Bin 5: runs 5 to 6, 9 stops
-    Separation 2: runs 5 to 6
-      Bin 1: run 5, 2 stops
-      Bin 2: run 5, 2 stops
-      Bin 3: run 6, 3 stops
-      Bin 4: run 6, 2 stops
-    Run 1: 5 stops, 1 pass
-      Route A: 5 stops, 5 addresses
-    Run 2: 4 stops, 1 pass
-      Route B: 4 stops, 4 addresses
-    Run 3: 3 stops, 1 pass
-      Route C: 3 stops, 3 addresses
-    Run 4: 4 stops, 1 pass
-      Route D: 4 stops, 4 addresses
-    Run 5: 4 stops, 1 pass
-      Route E: 4 stops, 4 addresses
-    Run 6: 5 stops, 1 pass
-      Route F: 5 stops, 5 addresses
-
-    """
-
-  with_tool(() => expect_summary(text, summary))
-}
-
-test "a plan with one run has no separation, whatever its spread" with scenarios {
-  text = """
-    bins 6
-    passes 2
-    spread 3
-    route A
-      both 1 to 10 Ash St
-    route B
-      both 1 to 12 Bay St
-    """
-
-  summary = """
-    Run 1: 22 stops, 2 passes
-      Route A: 10 stops, 10 addresses
-      Route B: 12 stops, 12 addresses
-
-    """
-
-  with_tool(() => expect_summary(text, summary))
 }
 
 test "with own bins, a run ends when its last pass has no bin left" with scenarios {
@@ -763,25 +466,11 @@ test "S Park St isn't taken for Spark St, though S.Park St could be either" with
   with_tool(() => expect_refused(text, 6, message))
 }
 
-fn expect_overlap(first: Str, second: Str, address: Str) {
-  text = "bins 40\nroute A\n{first}\nroute B\n{second}"
-  message = "this stretch overlaps the one on line 3: both have {address}"
-  expect_refused(text, text.lines().size, message)
-}
-
 test "a half doesn't hide an overlap" with scenarios {
   with_tool(() => {
     expect_overlap("even 10 to 14 Elm St\nadd 12½ after 12", "at 12-1/2 Elm St", "12-1/2 Elm St")
     expect_overlap("odd 1 to 3 25 1/2 Road", "odd 1 to 3 25 ½ Road", "1 25 1/2 Road")
   })
-}
-
-// Returns the street and house in each row of a plan's first table.
-fn written_addresses(text: Str) -> List<Text> {
-  write_file("a.plan", text)
-  expect run_command("write a.plan tables").exit_code == 0
-  written = read_file("tables/run-1-pass-1.csv") else panic("every plan has a first pass")
-  written.lines()[1..].map(row => copy row.cut_last(',').0)
 }
 
 test "the files have a house's half as -1/2, and a street's as it was first typed" with scenarios {

@@ -1,7 +1,6 @@
 import tasks
+import ./commands { example }
 import ./towns { Block }
-
-const example: Str = embed "../examples/millbrook.plan"
 
 test "a stretch that could never fit is refused without being expanded" {
   message = "this stretch has too many stops for 3 passes with 20 free bins"

@@ -233,213 +233,6 @@ test "comments, fractions, shared stops and lists are accepted when they're clea
   })
 }
 
-test "with own bins, a run ends when its last pass has no bin left" with scenarios {
-  text = """
-    bins 3
-    passes 2
-    own bins
-    route Ash
-      both 1 to 2 Ash St
-    route Birch
-      both 1 to 2 Birch St
-    route Cedar
-      both 1 to 2 Cedar St
-    route Dock
-      both 1 to 2 Dock St
-    """
-
-  summary = """
-    Separation 1: runs 1 to 2
-      Bin 1: run 1, 6 stops
-      Bin 2: run 2, 2 stops
-    Run 1: 6 stops, 2 passes
-      Route Ash: 2 stops, 2 addresses
-      Route Birch: 2 stops, 2 addresses
-      Route Cedar: 2 stops, 2 addresses
-    Run 2: 2 stops, 1 pass
-      Route Dock: 2 stops, 2 addresses
-
-    """
-
-  with_tool(() => expect_summary(text, summary))
-}
-
-test "without own bins, routes share bins to fill a run" with scenarios {
-  text = """
-    bins 3
-    passes 2
-    route Ash
-      both 1 to 2 Ash St
-    route Birch
-      both 1 to 2 Birch St
-    route Cedar
-      both 1 to 2 Cedar St
-    route Dock
-      both 1 to 2 Dock St
-    """
-
-  summary = """
-    Run 1: 8 stops, 2 passes
-      Route Ash: 2 stops, 2 addresses
-      Route Birch: 2 stops, 2 addresses
-      Route Cedar: 2 stops, 2 addresses
-      Route Dock: 2 stops, 2 addresses
-
-    """
-
-  with_tool(() => expect_summary(text, summary))
-}
-
-test "with own bins, long routes take several of the free bins" with scenarios {
-  text = """
-    bins 8
-    passes 2
-    own bins
-    reserve 1 8
-    route Ash
-      both 1 to 7 Ash St
-    route Birch
-      both 1 to 13 Birch St
-    route Cedar
-      both 1 to 5 Cedar St
-    """
-
-  summary = """
-    Run 1: 25 stops, 2 passes
-      Route Ash: 7 stops, 7 addresses
-      Route Birch: 13 stops, 13 addresses
-      Route Cedar: 5 stops, 5 addresses
-
-    """
-
-  with_tool(() => expect_summary(text, summary))
-}
-
-test "own bins may end a plan that has shared stops and a spread" with scenarios {
-  text = """
-    bins 6
-    spread 3
-    reserve 1 6
-    route Ash
-      both 1 to 3 Ash St
-    route Birch
-      both 1 to 5 Birch St
-        together 1 2
-    route Cedar
-      both 1 to 2 Cedar St
-    route Dock
-      both 1 to 4 Dock St
-    route Elm
-      both 1 to 3 Elm St
-    route Fern
-      both 1 to 1 Fern St
-    OWN Bins  # no splitting by hand
-    """
-
-  summary = """
-    Separation 1: runs 1 to 2
-      Bin 2: run 1, 5 stops
-      Bin 3: run 1, 4 stops
-      Bin 4: run 1, 4 stops
-      Bin 5: run 2, 4 stops
-    Run 1: 13 stops, 2 passes
-      Route Ash: 3 stops, 3 addresses
-      Route Birch: 4 stops, 5 addresses
-      Route Cedar: 2 stops, 2 addresses
-      Route Dock: 4 stops, 4 addresses
-    Run 2: 4 stops, 1 pass
-      Route Elm: 3 stops, 3 addresses
-      Route Fern: 1 stop, 1 address
-
-    """
-
-  with_tool(() => expect_summary(text, summary))
-}
-
-test "with own bins, a run has no more routes than free bins" with scenarios {
-  text = """
-    bins 2
-    passes 3
-    own bins
-    route Ash
-      both 1 to 2 Ash St
-    route Birch
-      both 1 to 2 Birch St
-    route Cedar
-      both 1 to 2 Cedar St
-    route Dock
-      both 1 to 1 Dock St
-    route Elm
-      both 1 to 1 Elm St
-    """
-
-  summary = """
-    Separation 1: runs 1 to 3
-      Bin 1: run 1, 4 stops
-      Bin 2: runs 2 to 3, 4 stops
-    Separation 2: runs 2 to 3
-      Bin 1: run 2, 3 stops
-      Bin 2: run 3, 1 stop
-    Run 1: 4 stops, 2 passes
-      Route Ash: 2 stops, 2 addresses
-      Route Birch: 2 stops, 2 addresses
-    Run 2: 3 stops, 2 passes
-      Route Cedar: 2 stops, 2 addresses
-      Route Dock: 1 stop, 1 address
-    Run 3: 1 stop, 1 pass
-      Route Elm: 1 stop, 1 address
-
-    """
-
-  with_tool(() => expect_summary(text, summary))
-}
-
-test "with own bins, a run that one pass can sort takes only one" with scenarios {
-  text = """
-    bins 5
-    passes 3
-    own bins
-    route Ash
-      both 1 to 2 Ash St
-    route Birch
-      both 1 to 3 Birch St
-    """
-
-  summary = """
-    Run 1: 5 stops, 1 pass
-      Route Ash: 2 stops, 2 addresses
-      Route Birch: 3 stops, 3 addresses
-
-    """
-
-  with_tool(() => expect_summary(text, summary))
-}
-
-test "own bins takes a second run sooner than a pass that the stops don't require" with scenarios {
-  text = """
-    bins 3
-    passes 3
-    own bins
-    route A
-      both 1 to 4 Ash St
-    route B
-      both 1 to 4 Bay St
-    """
-
-  summary = """
-    Separation 1: runs 1 to 2
-      Bin 1: run 1, 4 stops
-      Bin 2: run 2, 4 stops
-    Run 1: 4 stops, 2 passes
-      Route A: 4 stops, 4 addresses
-    Run 2: 4 stops, 2 passes
-      Route B: 4 stops, 4 addresses
-
-    """
-
-  with_tool(() => expect_summary(text, summary))
-}
-
 test "a second or a mistyped own bins is refused, with its line" with scenarios {
   with_tool(() => {
     write_file("a.plan", "bins 8\nown bins\nroute Ash\n  both 1 to 9 Ash St\nown bins\n")

@@ -25,11 +25,13 @@ pub fn expect_refused(text: Str, line: Int, message: Str) {
   expect read_file("out/addresses.csv") is none
 }
 
-// Gives each stretch a route. They have to be refused, since both have the address.
+// Both stretches have the address, so they have to be refused, whether on one route or on two.
 pub fn expect_overlap(first: Str, second: Str, address: Str) {
-  text = "bins 40\nroute A\n{first}\nroute B\n{second}"
   message = "this stretch overlaps the one on line 3: both have {address}"
-  expect_refused(text, text.lines().size, message)
+  for between in ["\n", "\nroute B\n"] {
+    text = "bins 40\nroute A\n{first}{between}{second}"
+    expect_refused(text, text.lines().size, message)
+  }
 }
 
 // Returns the street and house in each row of a plan's first table.

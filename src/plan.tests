@@ -32,46 +32,10 @@ test "a long stretch is accepted if its exceptions make it fit" {
   expect plan.summary() == "Run 1: 2 stops, 1 pass\n  Route A: 2 stops, 4 addresses\n"
 }
 
-test "another spelling doesn't hide an overlap" {
-  stretches = "odd 1 to 3 Elm St\nadd 3A after 3\n{each("at 003 elm  st.", "at 3a ELM ST")}"
-  expect Plan.from_text("bins 9\nroute A\n{stretches}") fails Refusal { .. }
-}
-
-test "a missing space or a curly apostrophe doesn't hide an overlap" {
-  (first, second) = each(
-    ("St. John St", "St.John St"),
-    ("Mill Row, Upper", "Mill Row,Upper"),
-    ("N. W. 5th Ave", "N.W. 5th Ave"),
-    ("King's Row", "King\u{2019}s Row"),
-    ("Rue Saint-Denis", "Rue Saint\u{2011}Denis"),
-  )
-
-  message = "this stretch overlaps the one on line 3: both have 1 {first}"
-  expect Plan.from_text("bins 2\nroute A\nat 1 {first}\nat 1 {second}") fails Refusal {
-    problems: [Problem { line: 4, message }],
-  }
-}
-
 // Returns the lines that a plan is refused for, which are none if it's accepted.
-fn refused_lines(text: Str) -> List<Int> {
+pub fn refused_lines(text: Str) -> List<Int> {
   _ = Plan.from_text(text) catch e { return e.problems.map(problem => problem.line else 0) }
   []
-}
-
-test "a town is refused for each pair of stretches that overlap, and otherwise accepted" (
-  first: Block,
-  others: List<Block>,
-) {
-  town = towns.town_of([first] + others, may_overlap: true)
-  var first_line_of = Map<Text, Int>(), pairs = List<(Int, Int)>()
-  for stop in town.stops {
-    for address in stop.addresses {
-      first_line = first_line_of.get_or_insert(address, stop.line)
-      if first_line != stop.line { _ = pairs.push_unique((first_line, stop.line)) }
-    }
-  }
-
-  expect refused_lines(town.plan_text("bins 99")) == pairs.map(pair => pair.1)
 }
 
 test "a town is accepted with just enough passes, and refused with one fewer" (

@@ -1,3 +1,6 @@
+import server/scenarios { CommandResult, run_command, write_file }
+import ./commands { expect_summary, with_tool }
+
 // Returns the line and the message, or "accepted".
 pub fn refusal(text: Str) -> Text {
   _ = parse(text) catch e { return "{e.line else 0}: {e.message}" }
@@ -42,6 +45,64 @@ test "every kind of line is read" {
   mill_lane = Stretch { line: 12, street: "Mill Lane", houses: :single("2B") }
   expect file.routes
     == [Description { line: 7, name: "North #1", stretches: [county_road, mill_lane] }]
+}
+
+test "comments, fractions, shared stops and lists are accepted when they're clear" with scenarios {
+  with_tool(() => {
+    write_file(
+      "a.plan",
+      """
+        bins 8
+        reserve 1, 8  # 2 bins, for 1,000 rejects
+        route #5
+          odd 1 to 11 Elm St  # No. 13 is vacant, as is #15
+            together 1 3
+            together 3 5
+            add 7A,7B after 7
+            skip 9, 11  # 2 empty lots
+          at 12-1/2 Elm St
+        route West  # 2 carriers
+          even 2 to 8 25 1/2 Road
+            together 2 4
+            skip 2
+            together 8 4
+          at 7/2 County Road 5
+        """,
+    )
+    stdout = """
+      Run 1: 8 stops, 2 passes
+        Route #5: 5 stops, 7 addresses
+        Route West: 3 stops, 4 addresses
+
+      """
+
+    expect run_command("check a.plan") == CommandResult { stdout }
+  })
+}
+
+test "halves and spellings are accepted when they're clear" with scenarios {
+  text = """
+    bins 40
+    route A
+      odd 1 to 9 Road 25½
+        add 9½ 91/2 after 9
+        together 9 9-1/2
+        add 1/1 1/2 after 1
+      odd 1 to 3 Road 251/2
+    route B
+      odd 1 to 3 St.John Rd
+        add 11, 1/2 after 3
+      even 2 to 4 St John Rd
+        add 7 7/2 after 4
+      at 2 25½ Road
+    """
+  summary = """
+    Run 1: 19 stops, 1 pass
+      Route A: 10 stops, 11 addresses
+      Route B: 9 stops, 9 addresses
+
+    """
+  with_tool(() => expect_summary(text, summary))
 }
 
 test "a mistake in a route is refused" {

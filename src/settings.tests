@@ -1,3 +1,5 @@
+import server/scenarios
+import ./commands { expect_refused, with_tool }
 import ./plan_file { PlanFile, parse, refusal }
 
 test "a mistake in the machine is refused" {
@@ -28,6 +30,12 @@ test "spread is refused as passes is" {
   expect refusal("bins 2\nspread 0") == "2: a run takes at least 1 bin"
 }
 
+test "a spread of no bins is refused" with scenarios {
+  routes = "route A\nboth 1 to 3 Ash St\n{each("route B\nboth 1 to 3 Bay St", "")}"
+  message = "a run takes at least 1 bin"
+  with_tool(() => expect_refused("bins 4\npasses 1\nspread 0\n{routes}", 3, message))
+}
+
 test "own bins may be on any line, in any case and with a comment, and changes nothing else" {
   var lines: List<Text> = ["bins 2", "route A", "odd 1 to 9 Elm St", "skip 3"]
   at = each(0..=4)
@@ -42,4 +50,12 @@ test "a second own bins is refused, as is any other line that begins with own" {
   expect refusal("own bins\nbins 2\nroute A\nOwn Bins") == "4: own bins is already set on line 1"
   rest = each("", " # bins", " bin", " trays", " bins 2", " bins bins", " bins#note", " bins #5")
   expect refusal("bins 2\nOwn{rest}\nroute A") == `2: expected "own bins"`
+}
+
+test "a second or a mistyped own bins is refused, with its line" with scenarios {
+  route = "route Ash\n  both 1 to 9 Ash St\n"
+  with_tool(() => {
+    expect_refused("bins 8\nown bins\n{route}own bins\n", 5, "own bins is already set on line 2")
+    expect_refused("bins 8\nown bins 2\n{route}", 2, `expected "own bins"`)
+  })
 }

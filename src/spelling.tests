@@ -1,4 +1,6 @@
 // Which houses are the same, and which are refused. streets.tests has the same for names.
+import server/scenarios
+import ./commands { expect_summary, with_tool, written_addresses }
 import ./plan_file { parse }
 
 pub fn chars_where(is_wanted: fn(Char) -> Bool) -> List<Char> {
@@ -39,6 +41,15 @@ test "a dotted I is one character however it's typed, and isn't I" {
   expect house("12/{each("I", "i", "\u{131}")}") == "12/I"
 }
 
+test "a house may have a dotted capital I, or a letter with a vowel sign" with scenarios {
+  text = "bins 40\nroute A\nat 12/\u{130} Elm St\nat 12/i Elm St\nat 12बी Elm St\nat 12ब Elm St\n"
+  with_tool(() => {
+    expect_summary(text, "Run 1: 4 stops, 1 pass\n  Route A: 4 stops, 4 addresses\n")
+    expect written_addresses(text)
+      == ["Elm St,12/\u{130}", "Elm St,12/I", "Elm St,12बी", "Elm St,12ब"]
+  })
+}
+
 test "an accent or a vowel sign that isn't on a letter is refused" {
   expect house("{each("12", "12/", "12A-", "12A3", "12½")}{each("\u{301}", "\u{940}")}") is none
 }
@@ -74,4 +85,11 @@ test "a house with a half has one name on every kind of line, however the half i
 test "a house's half never runs into a digit" {
   (typed, house) = each(("121/2", "121/2"), ("12½3", "12-1/2-3"), ("12½½", "12-1/2-1/2"))
   expect house_in_each_place(typed) == house
+}
+
+test "the files have a house's half as -1/2, and a street's as it was first typed" with scenarios {
+  text = "bins 40\nroute A\nat 12½ Road 25½\nadd 12-½a after 12-1/2\nat 121/2 Road 25 1/2"
+  with_tool(() => {
+    expect written_addresses(text) == ["Road 25½,12-1/2", "Road 25½,12-1/2A", "Road 25½,121/2"]
+  })
 }

@@ -1,3 +1,5 @@
+import server/scenarios
+import ./commands { expect_refused, with_tool }
 import ./plan_file { parse, refusal, streets_of }
 import ./stretches { Stretch }
 
@@ -38,6 +40,19 @@ test "a street's name may have numbers, and words that are also keywords" {
   expect streets_of(street, street) == [street, street]
 }
 
+test "a # that could be part of a street's name or begin a comment is refused" with scenarios {
+  stretch = each(
+    "odd 1 to 19 Elm St #13 is vacant",
+    "odd 1 to 19 Elm St # 13 is vacant",
+    "odd 1 to 19 Elm St# north side",
+    "both 1 to 8 County Road # 5",
+    "both 1 to 8 County Road #5",
+  )
+  message = "a street's name can't have a #, and a comment here needs a space before its # and "
+    + `can't begin with a digit. Write "County Road 5" or "Elm St # No. 13 is vacant"`
+  with_tool(() => expect_refused("bins 30\nroute North\neven 2 to 8 Elm St\n{stretch}", 4, message))
+}
+
 test "a stretch with a # is on the street before it if that's plainly a comment, or else refused" {
   stretch = each("odd 1 to 9", "EVEN 2 to 8", "both 1 to 8", "at 1")
   before = each("", " ", "\t", "\u{a0}")
@@ -57,6 +72,12 @@ test "a stretch with a # is on the street before it if that's plainly a comment,
   }
 
   expect file.routes[0].stretches[0].street == "Road 7" and is_comment
+}
+
+test "a house's fraction isn't taken for the start of its street" with scenarios {
+  text = "bins 30\nroute North\neven 2 to 12 Elm St\nat 12 {each("1/2", "½")} Elm St"
+  message = "a street's name can't begin with a fraction. Write the house as one word, as in 12-1/2"
+  with_tool(() => expect_refused(text, 4, message))
 }
 
 test "a fraction stays with its house, or else the stretch is refused" {

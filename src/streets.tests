@@ -1,5 +1,7 @@
 // Which names are the same, for streets and for routes.
 import unicode
+import server/scenarios
+import ./commands { expect_refused, with_tool }
 import ./plan_file { parse, refusal, streets_of }
 
 // Two streets with the same name are called by the first spelling, and two such routes are refused.
@@ -139,6 +141,20 @@ test "initials may have periods, but names with different words aren't taken for
     message: "is Spark St the same street as S Park St on line 3? "
       + "Type them alike, or make them differ by more than spacing",
   }
+}
+
+test "S Park St isn't taken for Spark St, though S.Park St could be either" with scenarios {
+  text = """
+    bins 40
+    route A
+      odd 1 to 3 S.Park St
+      even 2 to 4 S Park St
+    route B
+      at 5 Spark St
+    """
+  message = "is Spark St the same street as S Park St on line 4? "
+    + "Type them alike, or make them differ by more than spacing"
+  with_tool(() => expect_refused(text, 6, message))
 }
 
 // What is typed between the letters of A B C Road.

@@ -1,3 +1,6 @@
+import server/scenarios
+import ./commands { expect_refused, with_tool }
+
 fn stretch(side: Side, from: HouseNumber, to: HouseNumber, changes: [Change] = []) -> Stretch {
   Stretch {
     line: 1,
@@ -30,6 +33,13 @@ test "an exception builds on those before it" {
   expect walked(:odd, 1, 5, [:skip(["1"]), :add(["1"], :after, "5")]) == "3 5 1"
   expect walked(:odd, 1, 5, [:add(["3A"], :after, "3"), :together("3", ["3A"])]) == "1 3+3A 5"
   expect walked(:odd, 1, 5, [:together("1", ["3"]), :skip(["1"])]) == "3 5"
+}
+
+test "together doesn't take a house away from one that it was put with" with scenarios {
+  text = "bins 30\nroute North\nodd 1 to 9 Elm St\ntogether 1 3\ntogether 5 3"
+  message = "3 Elm St already shares a stop. Put it first to bring other houses to that stop, "
+    + "or merge the together lines into one"
+  with_tool(() => expect_refused(text, 5, message))
 }
 
 test "together can't move a house that shares a stop, even with the rest of that stop" {

@@ -2,7 +2,16 @@
 import server/scenarios
 import ./commands { expect_summary, with_tool }
 import ./machine { Machine }
+import ./offices { Office, Setup }
 import ./runs { grouped, make_runs, routes_of }
+
+test "own bins leaves no bin shared, and changes the files only if one was" (setup: Setup) {
+  chosen = if each(false, true) { setup.crowded() } else { setup }
+  (own, plain) = (Office(chosen, own_bins: true), Office(chosen))
+  expect not own.shares_a_bin()
+  expect not own.file("instructions.txt").contains("is shared")
+  expect (own.written != plain.written) == plain.shares_a_bin()
+}
 
 test "with own bins, a run ends sooner than share a bin or take an extra pass" {
   machine = Machine(3, [], 3)

@@ -1,41 +1,19 @@
 // Checks the files that are written for generated towns, by having an Office follow them.
 import ./offices { FilledTray, Office, Setup, bins_in, column, last_out }
 
-test "following the written instructions sorts any mail, in the fewest passes" (
-  setup: Setup,
-  picks: List<u16>,
-) {
+test "following the written instructions sorts any mail" (setup: Setup, picks: List<u16>) {
+  Office(setup, own_bins: each(false, true)).expect_sorted(picks)
+}
+
+test "each run takes the fewest passes for its stops, and no more than are allowed" (setup: Setup) {
   office = Office(setup, own_bins: each(false, true))
-  office.expect_sorted(picks)
-
-  Office { town, free_bins, max_passes, stop_of, run_of, .. } = office
-  addresses = town.addresses()
-  route_of = column(office.file("addresses.csv"), "route")
-  number_of = column(office.file("addresses.csv"), "stop")
-  expect run_of.keys() == addresses
-  for stop in town.stops {
-    for address in stop.addresses {
-      expect route_of[address] == stop.route and number_of[address] == stop.number
-    }
-  }
-
-  for run, section in office.file("instructions.txt").split_text("\nRUN ").list() {
-    if run == 0 { continue }
-    deck = office.file("run-{run}-deck.csv")
-    expect column(deck, "route").all((card, route) => route == route_of[card])
-    expect column(deck, "stop").all((card, stop) => stop == number_of[card])
-    place_of = column(deck, "place")
-    cards = last_out(office.operate(section, place_of.keys()))
-    expect cards.sorted() == addresses.filter(address => run_of[address] == run).sorted()
-    expect cards.map(card => stop_of[card]).is_sorted()
-    expect cards.map(card => place_of[card]) == List.filled_by(cards.size, at => at + 1)
-
-    stop_count = town.stops.count(stop => run_of[stop.addresses[0]] == run)
+  for index, section in office.sections() {
+    run = index + 1
+    stop_count = office.town.stops.count(stop => office.run_of[stop.addresses[0]] == run)
     pass_count = section.count("\nPass ")
-    expect pass_count <= max_passes
-    expect pass_count == 1 or Int(free_bins.size).pow(pass_count - 1) < stop_count
+    expect pass_count <= office.max_passes
+    expect pass_count == 1 or Int(office.free_bins.size).pow(pass_count - 1) < stop_count
     expect section.starts_with("{run}: {stop_count.with_commas()} stop")
-      and section.contains("feed run-{run}-deck.csv")
   }
 }
 
@@ -67,6 +45,38 @@ test "the separations divide any mail among many runs, in the fewest steps" (
   for own in piles.chunks_by(pile => pile.separation) {
     table = column(office.file("separation-{own[0].separation}.csv"), "bin")
     expect table.keys() == addresses.filter(address => own.any(pile => pile.letters.has(address)))
+  }
+}
+
+test "addresses.csv has every address in delivery order, with its route and stop" (setup: Setup) {
+  office = Office(setup, own_bins: each(false, true))
+  listed = office.file("addresses.csv")
+  (route_of, number_of) = (column(listed, "route"), column(listed, "stop"))
+  expect column(listed, "run").keys() == office.town.addresses()
+  for stop in office.town.stops {
+    for address in stop.addresses {
+      expect route_of[address] == stop.route and number_of[address] == stop.number
+    }
+  }
+}
+
+test "a run's deck has its addresses, and comes out with its places in order" (setup: Setup) {
+  office = Office(setup, own_bins: each(false, true))
+  listed = office.file("addresses.csv")
+  (route_of, number_of) = (column(listed, "route"), column(listed, "stop"))
+  for index, section in office.sections() {
+    name = "run-{index + 1}-deck.csv"
+    expect section.contains("feed {name}")
+
+    deck = office.file(name)
+    expect column(deck, "route").all((card, route) => route == route_of[card])
+    expect column(deck, "stop").all((card, stop) => stop == number_of[card])
+
+    place_of = column(deck, "place")
+    cards = last_out(office.operate(section, place_of.keys()))
+    expect cards.sorted() == office.addresses_of(index + 1).sorted()
+    expect cards.map(card => office.stop_of[card]).is_sorted()
+    expect cards.map(card => place_of[card]) == List.filled_by(cards.size, at => at + 1)
   }
 }
 

@@ -1,15 +1,14 @@
 // A test deck for a run or for the town: a card for each address, shuffled.
-import csv
 import random
 import ./runs { Delivery }
+import ./tables
 
 // Lists the cards in the order to feed them. After a correct sort, their places read 1, 2, 3 and
 // so on, so the result can be checked by eye.
 pub fn shuffled(deliveries: [Delivery], edit rng: random.Rng) -> Text {
   cards = shuffle(deliveries, edit rng)
   places = places_of(cards)
-  var out = csv.Writer.for_programs(',', line_ending: :lf)
-  out.write_row(["street", "house", "route", "stop", "place"])
+  var out = tables.start_csv(["street", "house", "route", "stop", "place"])
   for at, card in cards {
     out.write_row([card.street, card.house, card.route, "{card.stop}", "{places[at]}"])
   }
@@ -32,8 +31,7 @@ pub fn shuffled_town(town: [List<Delivery>], edit rng: random.Rng) -> Text {
 
   cards = shuffle(all, edit rng)
   places = places_of(cards)
-  var out = csv.Writer.for_programs(',', line_ending: :lf)
-  out.write_row(["street", "house", "run", "route", "stop", "place"])
+  var out = tables.start_csv(["street", "house", "run", "route", "stop", "place"])
   for at, card in cards {
     run = run_of_stop[card.index]
     out.write_row([card.street, card.house, "{run}", card.route, "{card.stop}", "{places[at]}"])

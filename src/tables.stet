@@ -10,10 +10,16 @@ import ./stretches { Stop }
 
 part table_rules, proofs/tables, proofs/separation_tables
 
+// Every CSV file begins here, so that they all have one format.
+pub fn start_csv(header: [Text]) -> csv.Writer {
+  var out = csv.Writer.for_programs(',', line_ending: :lf)
+  out.write_row(header)
+  out
+}
+
 // Says which run, route and stop each address belongs to.
 pub fn addresses(all_runs: [Run]) -> Text {
-  var out = csv.Writer.for_programs(',', line_ending: :lf)
-  out.write_row(["street", "house", "run", "route", "stop"])
+  var out = start_csv(["street", "house", "run", "route", "stop"])
   for index, run in all_runs {
     for delivery in run.deliveries() {
       out.write_row([
@@ -33,8 +39,7 @@ pub fn addresses(all_runs: [Run]) -> Text {
 pub fn bins(deliveries: [Delivery], pass: Pass) -> Text {
   claim result == csv_of(table_of(deliveries, pass))
 
-  var out = csv.Writer.for_programs(',', line_ending: :lf)
-  out.write_row(["street", "house", "bin"])
+  var out = start_csv(["street", "house", "bin"])
   for delivery in deliveries {
     out.write_row([delivery.street, delivery.house, "{pass.bin_of_stop[delivery.index]}"])
   }
@@ -47,8 +52,7 @@ pub fn bins(deliveries: [Delivery], pass: Pass) -> Text {
 pub fn separation_bins(town: [List<Delivery>], separation: Separation) -> Text {
   claim result == csv_of(separation_table(town, separation.shares))
 
-  var out = csv.Writer.for_programs(',', line_ending: :lf)
-  out.write_row(["street", "house", "bin"])
+  var out = start_csv(["street", "house", "bin"])
   for done, share in separation.shares {
     spec earlier = separation_table(town, separation.shares[..done])
 

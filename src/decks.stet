@@ -1,6 +1,6 @@
 // A test deck for a run or for the town: a card for each address, shuffled.
 import random
-import ./runs { Delivery }
+import ./runs { Delivery, TownDeliveries }
 import ./tables
 
 // Lists the cards in the order to feed them. After a correct sort, their places read 1, 2, 3 and
@@ -16,11 +16,11 @@ pub fn shuffled(deliveries: [Delivery], edit rng: random.Rng) -> Text {
   out.take_text()
 }
 
-// The same for the whole town, given each run's deliveries. Its places go on from run to run.
-pub fn shuffled_town(town: [List<Delivery>], edit rng: random.Rng) -> Text {
+// The same for the whole town. Its places go on from run to run.
+pub fn shuffled_town(town: TownDeliveries, edit rng: random.Rng) -> Text {
   // Here a delivery's index is counted through the town.
   var all = List<Delivery>(), run_of_stop = List<Int>()
-  for run, deliveries in town {
+  for run, deliveries in town.by_run {
     earlier_stops = run_of_stop.size
     for delivery in deliveries {
       index = earlier_stops + delivery.index

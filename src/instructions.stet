@@ -23,7 +23,7 @@ pub fn text(plan: Plan) -> Text {
     out.add("Reserved bins, which no table uses: {bin_list(plan.machine.reserved)}\n")
   }
 
-  if plan.runs.size > 1 {
+  if plan.has_separations() {
     out.add("\nFirst separate the mail into its {plan.runs.size} runs, by machine.\n")
     out.add(
       "To test it all, feed {file_names.town_deck} to separation 1. After the separations and every\n"

@@ -5,7 +5,7 @@ import ./file_names
 import ./instructions
 import ./labels
 import ./plan { Plan }
-import ./runs { Delivery, Run }
+import ./runs { Run, TownDeliveries }
 import ./separations { Separation }
 import ./tables
 
@@ -21,7 +21,7 @@ spec fn has_table(written: [File], run: Run, run_index: Int, pass_index: Int) ->
 
 spec fn has_separation_table(
   written: [File],
-  town: [List<Delivery>],
+  town: TownDeliveries,
   separation: Separation,
   index: Int,
 ) -> Bool {
@@ -37,28 +37,28 @@ pub fn files(plan: Plan, seed: Int) -> List<File> {
   }
 
   claim every index, separation in plan.scheme.separations {
-    has_separation_table(result, plan.runs.map(run => run.deliveries()), separation, index)
+    has_separation_table(result, plan.deliveries(), separation, index)
   }
 
+  town = plan.deliveries()
   var files: List<File> = [
-    File { name: file_names.addresses, text: tables.addresses(plan.runs) },
+    File { name: file_names.addresses, text: tables.addresses(town) },
     File { name: file_names.instructions, text: instructions.text(plan) },
     File { name: file_names.labels, text: labels.page(plan.scheme, plan.runs).text() },
   ]
 
-  town = plan.runs.map(run => run.deliveries())
   for index, separation in plan.scheme.separations {
     name = file_names.separation_table(index + 1)
     files.push(File { name, text: tables.separation_bins(town, separation) })
   }
 
-  if plan.runs.size > 1 {
+  if plan.has_separations() {
     var rng = random.stream(seed, plan.runs.size)  // The streams below this one are the runs'.
     files.push(File { name: file_names.town_deck, text: decks.shuffled_town(town, edit rng) })
   }
 
   for run_index, run in plan.runs {
-    deliveries = town[run_index]
+    deliveries = town.by_run[run_index]
     prove deliveries == run.deliveries()  // This spares the prover a long search.
     for pass_index, pass in run.passes {
       name = file_names.bin_table(run_index + 1, pass_index + 1)

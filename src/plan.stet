@@ -3,7 +3,7 @@ import ./machine { Machine }
 import ./plan_file { PlanFile }
 import ./problem { Problem }
 import ./routes { Description, Route }
-import ./runs { Run }
+import ./runs { Run, TownDeliveries }
 import ./separations { Scheme }
 
 pub type Plan {
@@ -120,6 +120,12 @@ fn refuse_huge_stretches(machine: Machine, description: Description) {
       fail Problem { line: stretch.line, message: "this stretch has too many stops for {limit}" }
     }
   }
+}
+
+pub fn Plan.has_separations(self) -> Bool { not @scheme.separations.is_empty() }
+
+pub fn Plan.deliveries(self) -> TownDeliveries {
+  TownDeliveries { by_run: @runs.map(run => run.deliveries()) }
 }
 
 pub fn Plan.summary(self) -> Text {

@@ -18,6 +18,9 @@ pub data Delivery {
   index: Int,  // Counted from 0 through the run, as a pass does.
 }
 
+// Every address of a town, in delivery order.
+pub data TownDeliveries { by_run: List<List<Delivery>> }
+
 pub spec fn stops_in(routes: [Route]) -> Int { routes.sum(route => route.stops.size) }
 
 // What the planner is promised of every run.

@@ -130,20 +130,21 @@ pub spec fn dealt_rows(deliveries: [Delivery], bins: [Int]) -> [Row] {
   })
 }
 
-pub spec fn share_rows(town: [List<Delivery>], share: Share) -> [Row] {
-  if not (0 <= share.runs.start <= share.runs.end <= town.size) { return [] }
-  town[share.runs.start..share.runs.end].flat_map(deliveries => dealt_rows(deliveries, share.bins))
+pub spec fn share_rows(town: TownDeliveries, share: Share) -> [Row] {
+  if not (0 <= share.runs.start <= share.runs.end <= town.by_run.size) { return [] }
+  town.by_run[share.runs.start..share.runs.end].flat_map(
+    deliveries => dealt_rows(deliveries, share.bins)
+  )
 }
 
-// `town` has each run's deliveries.
-pub spec fn separation_table(town: [List<Delivery>], shares: [Share]) -> [Row] {
+pub spec fn separation_table(town: TownDeliveries, shares: [Share]) -> [Row] {
   shares.flat_map(share => share_rows(town, share))
 }
 
 // The mail that's taken from a source, once these separations have each been fed from their own.
 pub spec fn taken(
   mail: [Letter],
-  town: [List<Delivery>],
+  town: TownDeliveries,
   done: [Separation],
   source: Source?,
 ) -> [Letter] {
@@ -154,9 +155,9 @@ pub spec fn taken(
 }
 
 // What comes out of the first `count` runs, one after another, when the town is given this mail.
-pub spec fn after_runs(mail: [Letter], town: [List<Delivery>], plan: Plan, count: Int) -> [Letter] {
+pub spec fn after_runs(mail: [Letter], town: TownDeliveries, plan: Plan, count: Int) -> [Letter] {
   run = plan.runs.get(count - 1) else return []
-  deliveries = town.get(count - 1) else return []
+  deliveries = town.by_run.get(count - 1) else return []
   fed = taken(mail, town, plan.scheme.separations, plan.scheme.run_sources.get(count - 1))
   after_runs(mail, town, plan, count - 1) + after_tables(fed, deliveries, run.passes)
 }
@@ -164,9 +165,9 @@ pub spec fn after_runs(mail: [Letter], town: [List<Delivery>], plan: Plan, count
 pub spec fn stops_of(all_runs: [Run]) -> [Stop] { all_runs.flat_map(run => run.stops()) }
 
 // True if the town has each run's deliveries, as they're given to the tables.
-pub spec fn is_town_of(town: [List<Delivery>], all_runs: [Run]) -> Bool {
-  town.size == all_runs.size and every index, run in all_runs {
-    run.deliveries() returns _ and town[index] == run.deliveries()
+pub spec fn is_town_of(town: TownDeliveries, all_runs: [Run]) -> Bool {
+  town.by_run.size == all_runs.size and every index, run in all_runs {
+    run.deliveries() returns _ and town.by_run[index] == run.deliveries()
   }
 }
 
@@ -176,7 +177,7 @@ pub spec fn fits_in_a_list(mail: [Letter]) -> Bool { mail.size <= 1 << 48 }
 // Any mix of the town's mail comes out of the separations and the runs in delivery order, run after
 // run, with no letter lost or repeated, and the letters for one stop stay in the order they were
 // fed.
-pub proof fn tables_sort_the_town(plan: Plan, town: [List<Delivery>], mail: [Letter]) {
+pub proof fn tables_sort_the_town(plan: Plan, town: TownDeliveries, mail: [Letter]) {
   require is_town_of(town, plan.runs),
     are_addressed(mail, stops_of(plan.runs)),
     fits_in_a_list(mail)
@@ -191,7 +192,7 @@ pub proof fn tables_sort_the_town(plan: Plan, town: [List<Delivery>], mail: [Let
 // least the number of runs.
 pub proof fn letters_meet_few_separations(
   plan: Plan,
-  town: [List<Delivery>],
+  town: TownDeliveries,
   mail: [Letter],
   letter: Letter,
   limit: Int,
@@ -210,7 +211,7 @@ pub proof fn letters_meet_few_separations(
 // No separation's table names a reserved bin, or one that the machine doesn't have.
 pub proof fn separations_use_only_free_bins(
   plan: Plan,
-  town: [List<Delivery>],
+  town: TownDeliveries,
   separation: Separation,
 ) {
   require plan.scheme.separations.has(separation)

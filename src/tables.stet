@@ -4,7 +4,7 @@ import ./machine { Machine }
 import ./passes { Pass }
 import ./plan { Plan }
 import ./routes { Listing, Route }
-import ./runs { Delivery, Run }
+import ./runs { Delivery, Run, TownDeliveries }
 import ./separations { Scheme, Separation, Share, Source, Span }
 import ./stretches { Stop }
 
@@ -18,10 +18,10 @@ pub fn start_csv(header: [Text]) -> csv.Writer {
 }
 
 // Says which run, route and stop each address belongs to.
-pub fn addresses(all_runs: [Run]) -> Text {
+pub fn addresses(town: TownDeliveries) -> Text {
   var out = start_csv(["street", "house", "run", "route", "stop"])
-  for index, run in all_runs {
-    for delivery in run.deliveries() {
+  for index, deliveries in town.by_run {
+    for delivery in deliveries {
       out.write_row([
         delivery.street,
         delivery.house,
@@ -47,9 +47,8 @@ pub fn bins(deliveries: [Delivery], pass: Pass) -> Text {
   out.take_text()
 }
 
-// Says which bin each address of its runs goes to in a separation. `town` has each run's
-// deliveries.
-pub fn separation_bins(town: [List<Delivery>], separation: Separation) -> Text {
+// Says which bin each address of its runs goes to in a separation.
+pub fn separation_bins(town: TownDeliveries, separation: Separation) -> Text {
   claim result == csv_of(separation_table(town, separation.shares))
 
   var out = start_csv(["street", "house", "bin"])
@@ -58,7 +57,7 @@ pub fn separation_bins(town: [List<Delivery>], separation: Separation) -> Text {
 
     invariant holds(out, earlier)
 
-    own = town[share.runs.start..share.runs.end]
+    own = town.by_run[share.runs.start..share.runs.end]
     for at, deliveries in own {
       invariant holds(out, earlier + own[..at].flat_map(other => dealt_rows(other, share.bins)))
 

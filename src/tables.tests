@@ -1,6 +1,6 @@
 import ./plan { Plan }
 
-fn two_runs() -> List<Run> {
+fn two_runs() -> Plan {
   Plan.from_text("""
     bins 3
     reserve 2
@@ -12,11 +12,11 @@ fn two_runs() -> List<Run> {
       at 2 King's Row, Upper
     route C
       even 2 to 4 Elm St
-    """).runs
+    """)
 }
 
 test "each address has a run, a route and a stop" {
-  expect addresses(two_runs()) == """
+  expect addresses(two_runs().deliveries()) == """
     street,house,run,route,stop
     Elm St,5,1,A,1
     Elm St,3,1,A,2
@@ -29,14 +29,14 @@ test "each address has a run, a route and a stop" {
 }
 
 test "addresses at one stop go to the same bin" {
-  run = two_runs()[0]
+  run = two_runs().runs[0]
   expect bins(run.deliveries(), run.passes[0]).lines()[..4]
     == ["street,house,bin", "Elm St,5,1", "Elm St,3,3", "Elm St,1,3"]
 }
 
 fn separation_tables(text: Str) -> List<Text> {
   plan = Plan.from_text(text)
-  town = plan.runs.map(run => run.deliveries())
+  town = plan.deliveries()
   plan.scheme.separations.map(separation => separation_bins(town, separation))
 }
 

@@ -30,9 +30,9 @@ spec fn mail_of(mail: [Letter], all_runs: [Run], start: Int, end: Int) -> [Lette
 }
 
 // True if the town has each run's deliveries, and no address is at two stops or in two runs.
-spec fn lists_town(town: [List<Delivery>], all_runs: [Run]) -> Bool {
-  town.size == all_runs.size and every index, run in all_runs {
-    runs.lists_stops(town[index], run.stops())
+spec fn lists_town(town: TownDeliveries, all_runs: [Run]) -> Bool {
+  town.by_run.size == all_runs.size and every index, run in all_runs {
+    runs.lists_stops(town.by_run[index], run.stops())
       and are_apart(run.stops())
       and owns_its_mail(all_runs, index, run)
   }
@@ -68,9 +68,9 @@ proof fn has_one_run(letter: Letter, all_runs: [Run], index: Int) {
   has_stop_if_has_run(letter, first)
 }
 
-proof fn town_is_listed(plan: Plan, town: [List<Delivery>]) {
-  require town.size == plan.runs.size
-  require every index, run in plan.runs { runs.lists_stops(town[index], run.stops()) }
+proof fn town_is_listed(plan: Plan, town: TownDeliveries) {
+  require town.by_run.size == plan.runs.size
+  require every index, run in plan.runs { runs.lists_stops(town.by_run[index], run.stops()) }
   claim lists_town(town, plan.runs)
 
   listings_of_routes(plan.routes())
@@ -104,23 +104,23 @@ spec fn is_dealt(letter: Letter, all_runs: [Run], share: Share, bin: Int) -> Boo
 }
 
 proof fn share_is_dealt(
-  town: [List<Delivery>],
+  town: TownDeliveries,
   all_runs: [Run],
   share: Share,
   letter: Letter,
   bin: Int,
 ) {
-  require lists_town(town, all_runs), 0 <= share.runs.start <= share.runs.end <= town.size
+  require lists_town(town, all_runs), 0 <= share.runs.start <= share.runs.end <= town.by_run.size
   claim sends(share_rows(town, share), letter, bin) == is_dealt(letter, all_runs, share, bin)
 
   prove every run in share.runs.start..share.runs.end {
-    sends(dealt_rows(town[run], share.bins), letter, bin)
+    sends(dealt_rows(town.by_run[run], share.bins), letter, bin)
       == (run_of(letter, all_runs) == run and dealt(share.bins, place_of(letter, all_runs)) == bin)
   } by {
-    run_is_dealt(town[run], all_runs[run].stops(), share.bins, letter, bin)
+    run_is_dealt(town.by_run[run], all_runs[run].stops(), share.bins, letter, bin)
   }
 
-  own = town[share.runs.start..share.runs.end]
+  own = town.by_run[share.runs.start..share.runs.end]
   prove sends(share_rows(town, share), letter, bin)
     == any deliveries in own { sends(dealt_rows(deliveries, share.bins), letter, bin) }
 }
@@ -134,9 +134,9 @@ spec fn deals(rows: [Row], all_runs: [Run], share: Share) -> Bool {
   }
 }
 
-proof fn table_deals(town: [List<Delivery>], plan: Plan, separation: Separation, share: Share) {
+proof fn table_deals(town: TownDeliveries, plan: Plan, separation: Separation, share: Share) {
   require lists_town(town, plan.runs), separation.shares.has(share)
-  require 0 <= separation.runs.start, separation.runs.end <= town.size
+  require 0 <= separation.runs.start, separation.runs.end <= town.by_run.size
   require separations.are_sound(separation.shares, separation.runs, plan.machine)
   claim deals(separation_table(town, separation.shares), plan.runs, share)
 
@@ -182,7 +182,7 @@ proof fn one_bin_takes_all(
 // A separation is fed all of its runs' mail and no other, in the order that the town had it.
 proof fn separation_gets_its_mail(
   mail: [Letter],
-  town: [List<Delivery>],
+  town: TownDeliveries,
   plan: Plan,
   done: Int,
   index: Int,
@@ -210,7 +210,7 @@ proof fn separation_gets_its_mail(
 
 proof fn meets_own_separations(
   mail: [Letter],
-  town: [List<Delivery>],
+  town: TownDeliveries,
   plan: Plan,
   letter: Letter,
   count: Int,
@@ -305,7 +305,7 @@ proof fn own_mail_is_kept(
 
 // A run is fed all of its own mail and no other, with each stop's in the order that the town had
 // it.
-proof fn run_gets_its_mail(mail: [Letter], town: [List<Delivery>], plan: Plan, index: Int) {
+proof fn run_gets_its_mail(mail: [Letter], town: TownDeliveries, plan: Plan, index: Int) {
   require lists_town(town, plan.runs), 0 <= index < plan.runs.size
   require mail_of(mail, plan.runs, 0, plan.runs.size) == mail
 
@@ -337,7 +337,7 @@ proof fn run_gets_its_mail(mail: [Letter], town: [List<Delivery>], plan: Plan, i
   }
 }
 
-proof fn sorts_one_run(mail: [Letter], town: [List<Delivery>], plan: Plan, index: Int) {
+proof fn sorts_one_run(mail: [Letter], town: TownDeliveries, plan: Plan, index: Int) {
   require fits_in_a_list(mail), is_town_of(town, plan.runs)
   require lists_town(town, plan.runs), 0 <= index < plan.runs.size
   require mail_of(mail, plan.runs, 0, plan.runs.size) == mail
@@ -345,7 +345,7 @@ proof fn sorts_one_run(mail: [Letter], town: [List<Delivery>], plan: Plan, index
   spec run = plan.runs[index]
   spec fed = taken(mail, town, plan.scheme.separations, plan.scheme.run_sources.get(index))
   claim is_delivery_order(
-    after_tables(fed, town[index], run.passes),
+    after_tables(fed, town.by_run[index], run.passes),
     mail_of(mail, plan.runs, index, index + 1),
     run.stops(),
   )
@@ -422,7 +422,7 @@ proof fn joins_orders(
   }
 }
 
-proof fn sorts_first_runs(mail: [Letter], town: [List<Delivery>], plan: Plan, count: Int) {
+proof fn sorts_first_runs(mail: [Letter], town: TownDeliveries, plan: Plan, count: Int) {
   require fits_in_a_list(mail), is_town_of(town, plan.runs)
   require lists_town(town, plan.runs), 0 <= count <= plan.runs.size
   require mail_of(mail, plan.runs, 0, plan.runs.size) == mail
@@ -450,7 +450,7 @@ proof fn sorts_first_runs(mail: [Letter], town: [List<Delivery>], plan: Plan, co
     joins_orders(
       mail,
       after_runs(mail, town, plan, count - 1),
-      after_tables(fed, town[count - 1], run.passes),
+      after_tables(fed, town.by_run[count - 1], run.passes),
       first,
       run.stops(),
     )

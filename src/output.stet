@@ -54,7 +54,7 @@ pub fn files(plan: Plan, seed: Int) -> List<File> {
 
   if plan.has_separations() {
     var rng = random.stream(seed, plan.runs.size)  // The streams below this one are the runs'.
-    files.push(File { name: file_names.town_deck, text: decks.shuffled_town(town, edit rng) })
+    files.push(File { name: file_names.town_deck, text: decks.for_town(town, edit rng) })
   }
 
   for run_index, run in plan.runs {
@@ -68,7 +68,7 @@ pub fn files(plan: Plan, seed: Int) -> List<File> {
     var rng = random.stream(seed, run_index)
     files.push(File {
       name: file_names.deck(run_index + 1),
-      text: decks.shuffled(deliveries, edit rng),
+      text: decks.for_run(deliveries, edit rng),
     })
   }
 

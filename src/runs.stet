@@ -166,45 +166,66 @@ pub fn make_runs(machine: Machine, routes: [Route], own_bins: Bool) -> List<Run>
 }
 
 // Returns the most routes of these sizes, from the first on, that one run has room for.
-//
-// A run is never given an extra pass for the sake of own bins. But more stops may require one, and
-// its bins then hold more, so the search goes on past a route that finds no bins left.
 fn count_fitting(machine: Machine, sizes: [Size], own_bins: Bool) -> Int {
-  proved require every size in sizes { 1 <= size <= machine.capacity(machine.max_passes) }
-  proved require sizes.size >= 1
+  proved require each_fits(machine, sizes), sizes.size >= 1
   claim 1 <= result <= sizes.size and has_room(machine, sizes[..result], own_bins)
   claim every more in result + 1..=sizes.size { not has_room(machine, sizes[..more], own_bins) }
+
+  if own_bins {
+    count_with_own_bins(machine, sizes)
+  } else {
+    count_with_shared_bins(machine, sizes)
+  }
+}
+
+// Only the number of stops matters, so the run ends before the first route that makes too many.
+fn count_with_shared_bins(machine: Machine, sizes: [Size]) -> Int {
+  proved require each_fits(machine, sizes)
+  claim is_best(result, machine, sizes, tried: sizes.size, own_bins: false)
+
+  var stop_count = 0
+  for at, size in sizes {
+    invariant stop_count == sizes[..at].sum()
+    invariant is_best(at, machine, sizes, tried: at, own_bins: false)
+
+    stop_count += size
+    if not machine.fits(stop_count) {
+      proof no_room_for_more(machine, sizes, at + 1, own_bins: false)
+      return at
+    }
+  }
+
+  sizes.size
+}
+
+// A run is never given an extra pass for the sake of own bins. But more stops may require one, and
+// its bins then hold more, so the search goes on past a route that finds no bins left.
+fn count_with_own_bins(machine: Machine, sizes: [Size]) -> Int {
+  proved require each_fits(machine, sizes)
+  claim is_best(result, machine, sizes, tried: sizes.size, own_bins: true)
 
   var count = 0, stop_count = 0, per_bin = 1, filled = 0
   for at, size in sizes {
     invariant stop_count == sizes[..at].sum() and per_bin >= 1
-    invariant not own_bins or filled == passes.bins_filled(sizes[..at], per_bin)
-    invariant 0 <= count <= at
-      and (at == 0 or (count >= 1 and has_room(machine, sizes[..count], own_bins)))
-
-    // So `count` is the best so far, since every longer run has been tried.
-    invariant every more in count + 1..=at { not has_room(machine, sizes[..more], own_bins) }
+    invariant filled == passes.bins_filled(sizes[..at], per_bin)
+    invariant is_best(count, machine, sizes, tried: at, own_bins: true)
 
     stop_count += size
 
-    // With own bins each route takes one, however much a bin holds.
-    if not machine.fits(stop_count) or (own_bins and at >= machine.free_count()) {
-      proof no_room_for_more(machine, sizes, at + 1, own_bins)
+    // Each route takes a bin, however much a bin holds.
+    if not machine.fits(stop_count) or at >= machine.free_count() {
+      proof no_room_for_more(machine, sizes, at + 1, own_bins: true)
       break
     }
 
-    if own_bins {
-      if machine.stops_per_bin(stop_count) != per_bin {
-        per_bin = machine.stops_per_bin(stop_count)
-        filled = count_bins(sizes[..at], per_bin)
-      }
-
-      filled += count_bins([size], per_bin)
-      proof passes.counts_own_bins(machine, sizes[..at + 1], machine.passes_for(stop_count))
-      if filled > machine.free_count() { continue }
+    if machine.stops_per_bin(stop_count) != per_bin {
+      per_bin = machine.stops_per_bin(stop_count)
+      filled = count_bins(sizes[..at], per_bin)
     }
 
-    count = at + 1
+    filled += count_bins([size], per_bin)
+    proof passes.counts_own_bins(machine, sizes[..at + 1], machine.passes_for(stop_count))
+    if filled <= machine.free_count() { count = at + 1 }
   }
 
   count

@@ -1,6 +1,17 @@
 // Why each run takes as many routes as it has room for.
 part of runs
 
+spec fn each_fits(machine: Machine, sizes: [Size]) -> Bool {
+  every size in sizes { 1 <= size <= machine.capacity(machine.max_passes) }
+}
+
+// True if, of the first `tried` routes, a run has room for the first `count` and for no more.
+spec fn is_best(count: Int, machine: Machine, sizes: [Size], tried: Int, own_bins: Bool) -> Bool {
+  0 <= count <= tried <= sizes.size
+    and (tried == 0 or (count >= 1 and has_room(machine, sizes[..count], own_bins)))
+    and every more in count + 1..=tried { not has_room(machine, sizes[..more], own_bins) }
+}
+
 // Once there are too many stops or too many routes, adding more can't make room.
 proof fn no_room_for_more(machine: Machine, sizes: [Size], count: Int, own_bins: Bool) {
   require 0 <= count <= sizes.size, every size in sizes { size >= 1 }

@@ -161,6 +161,7 @@ fn place_stops(route_sizes: [Size], bin_count: Int, per_bin: Int) -> List<Int> {
   positions
 }
 
+// Returns a pass for each digit of the positions, from the lowest up. A digit stands for a bin.
 fn passes_by_digit(positions: [Int], bins: [Int], pass_count: Int) -> List<Pass> {
   proved require is_rising(positions), is_rising(bins), bins.size >= 1, pass_count >= 0
   proved require every position in positions { 0 <= position < bins.size.power(pass_count) }
@@ -180,45 +181,19 @@ fn passes_by_digit(positions: [Int], bins: [Int], pass_count: Int) -> List<Pass>
     }
   }
 
-  var passes = List<Pass>(), unsorted = copy positions
-  for done in 0..pass_count {
-    invariant passes.size == done and unsorted.size == positions.size
-
-    // The digits that are left run out with the passes, which then order every two stops alone.
-    invariant every rest in unsorted { 0 <= rest < bins.size.power(pass_count - done) }
-    invariant is_ordered_by(unsorted, passes)
-    invariant every stop, position in positions {
-      unsorted[stop] == position / bins.size.power(done)
-    }
-
-    invariant if done == pass_count and passes.last() is some(last) {
-      every stop, position in positions {
-        bins.get(position / bins.size.power(pass_count - 1)) == last.bin_of_stop[stop]
-      }
-    }
-
-    pass = pass_on_lowest_digit(unsorted, bins)
-    higher = unsorted.map(rest => rest / bins.size)
-    prove every stop, position in positions {
-      higher[stop] == position / bins.size.power(done + 1)
-    } by {
-      drops_a_digit(position, bins.size, done)
-    }
-
-    passes.push(pass)
-    unsorted = higher
-  }
-
+  passes = List.filled_by(pass_count, digit => pass_on_digit(positions, bins, digit))
+  proof digits_order_stops(passes, positions, bins)
   passes
 }
 
-fn pass_on_lowest_digit(numbers: [Int], bins: [Int]) -> Pass {
-  proved require is_rising(bins), bins.size >= 1, every number in numbers { number >= 0 }
-  claim is_well_formed(result, numbers.size)
-  claim every stop, number in numbers { result.bin_of_stop[stop] == bins[number % bins.size] }
+fn pass_on_digit(positions: [Int], bins: [Int], digit: Int) -> Pass {
+  proved require is_rising(bins), bins.size >= 1, digit >= 0
+  proved require every position in positions { position >= 0 }
+  claim is_well_formed(result, positions.size) and goes_by_digit(result, positions, bins, digit)
   claim every bin in result.sweep { bins.has(bin) }
 
-  bin_of_stop = numbers.map(number => bins[number % bins.size])
+  unit = bins.size.pow(digit)
+  bin_of_stop = positions.map(position => bins[position / unit % bins.size])
   used = Set.of(bin_of_stop)
   Pass { bin_of_stop, sweep: bins.filter(bin => used.has(bin)) }
 }

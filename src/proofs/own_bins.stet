@@ -77,11 +77,6 @@ proof fn one_bin_for_each_stop(route_sizes: [Size]) {
   claim bins_filled(route_sizes, 1) == route_sizes.sum()
 }
 
-proof fn drops_a_digit(position: Int, base: Int, done: Int) {
-  require position >= 0, base >= 1, done >= 0
-  claim position / base.power(done) / base == position / base.power(done + 1)
-}
-
 // Bins only rise along a run, so two routes can meet only where one of them begins.
 proof fn parts_at_each_start(
   bin_of_stop: [Int],

@@ -19,6 +19,56 @@ spec fn is_ordered_by(unsorted: [Int], passes: [Pass]) -> Bool {
   }
 }
 
+// What's left of each position once its lowest digits are dropped.
+spec fn without_digits(positions: [Int], base: Int, count: Int) -> [Int] {
+  if base < 1 or count < 0 { return positions }
+  positions.map(position => position / base.power(count))
+}
+
+// True if each stop's bin stands for this digit of its position. The lowest digit is 0.
+spec fn goes_by_digit(pass: Pass, positions: [Int], bins: [Int], digit: Int) -> Bool {
+  bins.size >= 1
+    and pass.bin_of_stop.size == positions.size
+    and every stop, rest in without_digits(positions, bins.size, digit) {
+      bins.get(rest % bins.size) == pass.bin_of_stop[stop]
+    }
+}
+
+proof fn drops_a_digit(position: Int, base: Int, done: Int) {
+  require position >= 0, base >= 1, done >= 0
+  claim position / base.power(done) / base == position / base.power(done + 1)
+}
+
+proof fn lowest_digits_order_stops(passes: [Pass], positions: [Int], bins: [Int]) {
+  require is_rising(positions), is_rising(bins), bins.size >= 1
+  require every position in positions { position >= 0 }
+  require every digit, pass in passes { goes_by_digit(pass, positions, bins, digit) }
+
+  spec higher = without_digits(positions, bins.size, passes.size)
+  claim is_ordered_by(higher, passes)
+
+  if passes.size > 0 {
+    done = passes.size - 1
+    unsorted = without_digits(positions, bins.size, done)
+    lowest_digits_order_stops(passes[..done], positions, bins)
+    prove every stop, position in positions { higher[stop] == unsorted[stop] / bins.size } by {
+      drops_a_digit(position, bins.size, done)
+    }
+  }
+}
+
+// The digits run out with the passes, which then order every two stops alone.
+proof fn digits_order_stops(passes: [Pass], positions: [Int], bins: [Int]) {
+  require is_rising(positions), is_rising(bins), bins.size >= 1
+  require every position in positions { 0 <= position < bins.size.power(passes.size) }
+  require every digit, pass in passes { goes_by_digit(pass, positions, bins, digit) }
+  claim every b in 0..positions.size {
+    every a in 0..b { comes_out_first(passes, a, b) }
+  }
+
+  lowest_digits_order_stops(passes, positions, bins)
+}
+
 // No letter in the deck is behind one that these passes put after it.
 spec fn agrees_with(deck: [Int], passes: [Pass]) -> Bool {
   every j in 0..deck.size {

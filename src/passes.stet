@@ -128,37 +128,23 @@ fn place_stops(route_sizes: [Size], bin_count: Int, per_bin: Int) -> List<Int> {
   spare = bin_count * per_bin - route_sizes.sum(size => Int(size))
   var positions = List<Int>(), skipped = 0
   for at, size in route_sizes {
-    invariant 0 <= skipped <= spare and positions.size == route_sizes[..at].sum()
-    invariant every position in positions { 0 <= position < positions.size + skipped }
-    invariant (positions.last() else -1) + 1 == positions.size + skipped
-    invariant bins_filled(route_sizes, per_bin) > bin_count
-      or start_new_bins(positions, route_sizes[..at], per_bin)
-    invariant if start_new_bins(positions, route_sizes[..at], per_bin) {
-      bins_for(positions.size + skipped, per_bin) == bins_filled(route_sizes[..at], per_bin)
-    }
+    invariant Layout { positions, skipped }.has_placed(at, route_sizes, bin_count, per_bin)
 
-    spec earlier = positions
-    spec next = positions.size + skipped
-    gap = (per_bin - (positions.size + skipped) % per_bin) % per_bin
-    proof gap_ends_bin(next, gap, size, per_bin)
-    proof bins_hold_stops(route_sizes[at..], per_bin)
-    prove bins_filled(route_sizes, per_bin)
-      == bins_filled(route_sizes[..at], per_bin) + bins_filled(route_sizes[at..], per_bin)
-    prove route_sizes.sum() == route_sizes[..at].sum() + route_sizes[at..].sum()
-    prove bins_filled(route_sizes, per_bin) > bin_count or skipped + gap <= spare
+    spec before = Layout { positions, skipped }
+    gap = (per_bin - (positions.size + skipped) % per_bin) % per_bin  // To the start of a bin.
     if skipped + gap <= spare { skipped += gap }
-    for done in 0..size {
-      invariant positions.size == route_sizes[..at].sum() + done and is_rising(positions)
-      invariant positions[..earlier.size] == earlier
-      invariant every stop in earlier.size..positions.size { positions[stop] == stop + skipped }
-
-      positions.push(positions.size + skipped)
-    }
-
-    proof one_more_start(earlier, positions, route_sizes, at, per_bin)
+    place_route(edit positions, size, skipped)
+    proof one_more_route(before, Layout { positions, skipped }, at, route_sizes, bin_count, per_bin)
   }
 
   positions
+}
+
+// Each stop's position is its index, plus the positions that were skipped before it.
+fn place_route(edit positions: List<Int>, size: Size, skipped: Int) {
+  claim adds_route(old positions, positions, size, skipped)
+
+  for _ in 0..size { positions.push(positions.size + skipped) }
 }
 
 // Returns a pass for each digit of the positions, from the lowest up. A digit stands for a bin.

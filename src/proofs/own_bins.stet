@@ -43,6 +43,69 @@ spec fn start_new_bins(positions: [Int], route_sizes: [Size], per_bin: Int) -> B
   every route in 0..route_sizes.size { starts_bin(positions, route_sizes[..route].sum(), per_bin) }
 }
 
+// What place_stops has made so far.
+spec data Layout { positions: [Int], skipped: Int }
+
+// True if the first `count` routes have positions, with room left for the others. If there are
+// enough bins for all of the routes, each has started a new one.
+spec fn Layout.has_placed(
+  self,
+  count: Int,
+  route_sizes: [Size],
+  bin_count: Int,
+  per_bin: Int,
+) -> Bool {
+  if not (0 <= count <= route_sizes.size) { return false }
+  (placed, next) = (route_sizes[..count], @positions.size + @skipped)
+  0 <= @skipped <= bin_count * per_bin - route_sizes.sum()
+    and @positions.size == placed.sum()
+    and is_rising(@positions)
+    and (every position in @positions { 0 <= position < next })
+    and (@positions.last() else -1) + 1 == next
+    and if start_new_bins(@positions, placed, per_bin) {
+      bins_for(next, per_bin) == bins_filled(placed, per_bin)
+    } else {
+      bins_filled(route_sizes, per_bin) > bin_count
+    }
+}
+
+spec fn adds_route(earlier: [Int], positions: [Int], size: Int, skipped: Int) -> Bool {
+  positions.size == earlier.size + size
+    and size >= 0
+    and positions[..earlier.size] == earlier
+    and every stop in earlier.size..positions.size { positions[stop] == stop + skipped }
+}
+
+// If there are enough bins for all of the routes, the later ones leave room to skip this one's gap.
+proof fn one_more_route(
+  before: Layout,
+  after: Layout,
+  at: Int,
+  route_sizes: [Size],
+  bin_count: Int,
+  per_bin: Int,
+) {
+  require per_bin >= 1, 0 <= at < route_sizes.size, every size in route_sizes { size >= 1 }
+  require before.has_placed(at, route_sizes, bin_count, per_bin)
+
+  spec next = before.positions.size + before.skipped
+  spec gap = (per_bin - next % per_bin) % per_bin
+  spec can_skip = before.skipped + gap <= bin_count * per_bin - route_sizes.sum()
+
+  require after.skipped == before.skipped + (if can_skip { gap } else { 0 })
+  require adds_route(before.positions, after.positions, route_sizes[at], after.skipped)
+
+  claim after.has_placed(at + 1, route_sizes, bin_count, per_bin)
+
+  gap_ends_bin(next, gap, route_sizes[at], per_bin)
+  bins_hold_stops(route_sizes[at..], per_bin)
+  prove bins_filled(route_sizes, per_bin)
+    == bins_filled(route_sizes[..at], per_bin) + bins_filled(route_sizes[at..], per_bin)
+  prove route_sizes.sum() == route_sizes[..at].sum() + route_sizes[at..].sum()
+  prove bins_filled(route_sizes, per_bin) > bin_count or can_skip
+  one_more_start(before.positions, after.positions, route_sizes, at, per_bin)
+}
+
 proof fn one_more_start(
   earlier: [Int],
   positions: [Int],

@@ -106,6 +106,9 @@ pub proof fn own_bins_do_no_harm(file: PlanFile) {
 }
 
 // This comes before expanding, so that a mistyped number is reported on its own line.
+//
+// It counts steps, which are one fewer than stops. So a stretch with just one stop too many gets
+// past it, and make_runs refuses that on its route's line. Counting stops would change the message.
 fn refuse_huge_stretches(machine: Machine, description: Description) {
   // It never turns away a route that would fit.
   claim if description.expand() returns route
@@ -114,7 +117,7 @@ fn refuse_huge_stretches(machine: Machine, description: Description) {
   }
 
   for stretch in description.stretches {
-    if not machine.fits(stretch.least_stops()) {
+    if not machine.fits(stretch.least_steps()) {
       limit =
         "{machine.max_passes.with_noun("pass", "passes")} with {machine.free_count()} free bins"
       fail Problem { line: stretch.line, message: "this stretch has too many stops for {limit}" }

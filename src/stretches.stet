@@ -63,9 +63,10 @@ fn Walk.numbers(self) -> List<Int> {
   List.filled_by(@step_count() + 1, at => @from + at * stride)
 }
 
-// Returns a number of stops that the stretch has at least, without expanding it.
-pub fn Stretch.least_stops(self) -> Int {
-  claim result <= max(fewest_stops(@houses, @exceptions), 0)
+// Returns how many steps from one stop to the next the stretch has at least, without expanding it.
+// The first stop takes no step, so a plain stretch of 10 stops has 9.
+pub fn Stretch.least_steps(self) -> Int {
+  claim result == max(fewest_stops(@houses, @exceptions) - 1, 0)
 
   :walk(walk) = @houses else return 0
   removed = @exceptions.sum(exception => match exception.change {

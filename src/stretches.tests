@@ -83,8 +83,9 @@ test "a house can't be added or joined twice" {
   }
 }
 
-test "the estimate of a stretch's stops is never too high, and doesn't overflow" {
+test "the estimate of a stretch's steps is below its stops, and doesn't overflow" {
+  expect stretch(:both, 1, 10).least_steps() == 9
   shortened = stretch(:odd, 1, 19, [:skip(["1", "3"]), :together("5", ["7", "9"])])
-  expect shortened.least_stops() == 5 and shortened.stops().size == 6
-  expect stretch(:both, Int.max_value(), Int.max_value() - max_span).least_stops() == max_span
+  expect shortened.least_steps() == 5 and shortened.stops().size == 6
+  expect stretch(:both, Int.max_value(), Int.max_value() - max_span).least_steps() == max_span
 }

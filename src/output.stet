@@ -15,7 +15,7 @@ pub data File { name: Text, text: Text }
 spec fn has_table(written: [File], run: Run, run_index: Int, pass_index: Int) -> Bool {
   any file in written {
     file.name == "run-{run_index + 1}-pass-{pass_index + 1}.csv"
-      and file.text == tables.csv_of(tables.table_of(run.deliveries(), run.passes[pass_index]))
+      and file.text == tables.csv_of(tables.pass_rows(run.deliveries(), run.passes[pass_index]))
   }
 }
 
@@ -27,7 +27,7 @@ spec fn has_separation_table(
 ) -> Bool {
   any file in written {
     file.name == "separation-{index + 1}.csv"
-      and file.text == tables.csv_of(tables.separation_table(town, separation.shares))
+      and file.text == tables.csv_of(tables.separation_rows(town, separation.shares))
   }
 }
 
@@ -42,14 +42,14 @@ pub fn files(plan: Plan, seed: Int) -> List<File> {
 
   town = plan.deliveries()
   var files: List<File> = [
-    File { name: file_names.addresses, text: tables.addresses(town) },
+    File { name: file_names.addresses, text: tables.addresses_csv(town) },
     File { name: file_names.instructions, text: instructions.text(plan) },
     File { name: file_names.labels, text: labels.page(plan.scheme, plan.runs).text() },
   ]
 
   for index, separation in plan.scheme.separations {
     name = file_names.separation_table(index + 1)
-    files.push(File { name, text: tables.separation_bins(town, separation) })
+    files.push(File { name, text: tables.separation_csv(town, separation) })
   }
 
   if plan.has_separations() {
@@ -62,7 +62,7 @@ pub fn files(plan: Plan, seed: Int) -> List<File> {
     prove deliveries == run.deliveries()  // This spares the prover a long search.
     for pass_index, pass in run.passes {
       name = file_names.bin_table(run_index + 1, pass_index + 1)
-      files.push(File { name, text: tables.bins(deliveries, pass) })
+      files.push(File { name, text: tables.pass_csv(deliveries, pass) })
     }
 
     var rng = random.stream(seed, run_index)

@@ -158,7 +158,7 @@ pub fn make_runs(machine: Machine, routes: [Route], own_bins: Bool) -> List<Run>
     invariant start == routes_in(runs) and are_full(runs, machine, sizes, own_bins)
 
     end = start + count_fitting(machine, sizes[start..], own_bins)
-    runs.push(run_of(machine, routes[start..end]))
+    runs.push(make_run(machine, routes[start..end]))
     start = end
   }
 
@@ -240,7 +240,7 @@ fn count_bins(sizes: [Size], per_bin: Int) -> Int {
 
 pub fn sizes_of(routes: [Route]) -> List<Size> { routes.map(route => route.stops.size) }
 
-fn run_of(machine: Machine, take routes: List<Route>) -> Run {
+fn make_run(machine: Machine, take routes: List<Route>) -> Run {
   proved require routes.size >= 1, stops_in(routes) <= machine.capacity(machine.max_passes)
   claim result.routes == old routes and result.is_sound(machine)
   claim result.is_planned(machine)

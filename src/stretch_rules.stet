@@ -36,10 +36,11 @@ pub spec fn has_house(stops: [Stop], house: Text) -> Bool {
 
 // True if each stop is on the stretch's street and has a house, and no house is at two of them.
 pub spec fn Stretch.are_own_stops(self, stops: [Stop]) -> Bool {
-  (every stop in stops { stop.street == @street and stop.houses.size >= 1 }) and are_apart(stops)
+  (every stop in stops { stop.street == @street and stop.houses.size >= 1 })
+    and share_no_house(stops)
 }
 
-spec fn are_apart(stops: [Stop]) -> Bool {
+spec fn share_no_house(stops: [Stop]) -> Bool {
   every j in 0..stops.size {
     every i in 0..j {
       every house in stops[i].houses { not stops[j].houses.has(house) }
@@ -212,7 +213,7 @@ spec fn Change.is_done(self, before: [Stop], after: [Stop]) -> Bool {
   match self {
     :skip(houses) => every house in houses { not has_house(after, house) }
     :add(houses, place, neighbor) => are_added(houses, place, neighbor, before, after)
-    :together(first, others) => are_joined(first, others, before, after)
+    :together(first, others) => are_put_together(first, others, before, after)
   }
 }
 
@@ -228,7 +229,7 @@ spec fn are_added(
 }
 
 // True if the stop of `first` has gained just these houses.
-spec fn are_joined(first: Text, others: [Text], before: [Stop], after: [Stop]) -> Bool {
+spec fn are_put_together(first: Text, others: [Text], before: [Stop], after: [Stop]) -> Bool {
   every house: Text {
     share_a_stop(after, first, house) == (share_a_stop(before, first, house) or others.has(house))
   }

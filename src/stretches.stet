@@ -211,12 +211,12 @@ fn Stretch.join(self, first: Text, others: [Text], line: Int, edit stops: List<S
     @are_own_stops(stops) and leaves_others(old stops, stops, others)
   }
 
-  claim if succeeds { are_joined(first, others, old stops, stops) }
+  claim if succeeds { are_put_together(first, others, old stops, stops) }
 
   for done, house in others {
     invariant @are_own_stops(stops) and leaves_others(old stops, stops, others[..done])
     invariant can_join(first, others[..done], old stops) and stops.size >= old stops.size - done
-    invariant are_joined(first, others[..done], old stops, stops)
+    invariant are_put_together(first, others[..done], old stops, stops)
 
     at = @find(house, line, stops)
     if at == @find(first, line, stops) {

@@ -6,7 +6,7 @@ pub spec data Letter { street: Text, house: Text, serial: Int }
 
 pub spec data Row { street: Text, house: Text, bin: Int }
 
-pub spec fn table_of(deliveries: [Delivery], pass: Pass) -> [Row] {
+pub spec fn pass_rows(deliveries: [Delivery], pass: Pass) -> [Row] {
   deliveries.map(delivery => Row {
     street: delivery.street,
     house: delivery.house,
@@ -37,7 +37,7 @@ pub spec fn emptied(mail: [Letter], rows: [Row], sweep: [Int]) -> [Letter] {
 pub spec fn after_tables(mail: [Letter], deliveries: [Delivery], all_passes: [Pass]) -> [Letter] {
   last = all_passes.last() else return mail
   fed = after_tables(mail, deliveries, all_passes[..all_passes.size - 1])
-  emptied(fed, table_of(deliveries, last), last.sweep)
+  emptied(fed, pass_rows(deliveries, last), last.sweep)
 }
 
 pub spec fn is_for(letter: Letter, stop: Stop) -> Bool {
@@ -62,7 +62,7 @@ pub proof fn tables_sort_any_mail(plan: Plan, run: Run, mail: [Letter]) {
     is_delivery_order(after_tables(mail, deliveries, run.passes), mail, run.stops())
   }
 
-  stops_are_apart(plan, run)
+  stops_share_no_address(plan, run)
   counts_stops(run.routes)
   prove passes.sorts_any_deck(run.passes, run.stops().size)
   if run.deliveries() returns deliveries { sorts_mail(mail, deliveries, run.passes, run.stops()) }
@@ -85,7 +85,7 @@ pub spec fn mail_for(index: Int, mail: [Letter], stops: [Stop]) -> [Letter] {
 // No table names a reserved bin, or one that the machine doesn't have.
 pub proof fn tables_use_only_free_bins(plan: Plan, run: Run, pass: Pass) {
   require plan.runs.has(run), run.passes.has(pass)
-  claim every row in table_of(run.deliveries(), pass) { plan.machine.is_free(row.bin) }
+  claim every row in pass_rows(run.deliveries(), pass) { plan.machine.is_free(row.bin) }
 
   counts_stops(run.routes)
 }
@@ -103,15 +103,15 @@ pub proof fn last_table_parts_routes(
   require plan.runs.has(run), run.has_own_bins(), 0 <= i < j < run.routes.size
   require run.routes[i].serves(a.street, a.house), run.routes[j].serves(b.street, b.house)
   claim if run.deliveries() returns deliveries and run.passes.last() is some(last) {
-    not (sends(table_of(deliveries, last), a, bin) and sends(table_of(deliveries, last), b, bin))
+    not (sends(pass_rows(deliveries, last), a, bin) and sends(pass_rows(deliveries, last), b, bin))
   }
 
-  stops_are_apart(plan, run)
+  stops_share_no_address(plan, run)
   counts_stops(run.routes)
   is_before_route(run.routes, i, j, a)
   is_from_route_on(run.routes, j, b)
   if run.deliveries() returns deliveries and run.passes.last() is some(last) {
-    spec rows = table_of(deliveries, last)
+    spec rows = pass_rows(deliveries, last)
     prove goes_by_stop(rows, last, run.stops())
     prove runs.sizes_of(run.routes)[..j].sum() == runs.stops_in(run.routes[..j])
   }
@@ -137,7 +137,7 @@ pub spec fn share_rows(town: TownDeliveries, share: Share) -> [Row] {
   )
 }
 
-pub spec fn separation_table(town: TownDeliveries, shares: [Share]) -> [Row] {
+pub spec fn separation_rows(town: TownDeliveries, shares: [Share]) -> [Row] {
   shares.flat_map(share => share_rows(town, share))
 }
 
@@ -151,7 +151,7 @@ pub spec fn taken(
   from = source else return mail
   separation = done.get(from.separation) else return []
   fed = taken(mail, town, done[..from.separation], separation.source)
-  emptied(fed, separation_table(town, separation.shares), from.bins)
+  emptied(fed, separation_rows(town, separation.shares), from.bins)
 }
 
 // What comes out of the first `count` runs, one after another, when the town is given this mail.
@@ -215,7 +215,7 @@ pub proof fn separations_use_only_free_bins(
   separation: Separation,
 ) {
   require plan.scheme.separations.has(separation)
-  claim every row in separation_table(town, separation.shares) { plan.machine.is_free(row.bin) }
+  claim every row in separation_rows(town, separation.shares) { plan.machine.is_free(row.bin) }
 
   prove every share in separation.shares {
     every row in share_rows(town, share) { share.bins.has(row.bin) }

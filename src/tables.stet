@@ -18,7 +18,7 @@ pub fn start_csv(header: [Text]) -> csv.Writer {
 }
 
 // Says which run, route and stop each address belongs to.
-pub fn addresses(town: TownDeliveries) -> Text {
+pub fn addresses_csv(town: TownDeliveries) -> Text {
   var out = start_csv(["street", "house", "run", "route", "stop"])
   for index, deliveries in town.by_run {
     for delivery in deliveries {
@@ -36,8 +36,8 @@ pub fn addresses(town: TownDeliveries) -> Text {
 }
 
 // Says which bin each address goes to in one pass.
-pub fn bins(deliveries: [Delivery], pass: Pass) -> Text {
-  claim result == csv_of(table_of(deliveries, pass))
+pub fn pass_csv(deliveries: [Delivery], pass: Pass) -> Text {
+  claim result == csv_of(pass_rows(deliveries, pass))
 
   var out = start_csv(["street", "house", "bin"])
   for delivery in deliveries {
@@ -48,12 +48,12 @@ pub fn bins(deliveries: [Delivery], pass: Pass) -> Text {
 }
 
 // Says which bin each address of its runs goes to in a separation.
-pub fn separation_bins(town: TownDeliveries, separation: Separation) -> Text {
-  claim result == csv_of(separation_table(town, separation.shares))
+pub fn separation_csv(town: TownDeliveries, separation: Separation) -> Text {
+  claim result == csv_of(separation_rows(town, separation.shares))
 
   var out = start_csv(["street", "house", "bin"])
   for done, share in separation.shares {
-    spec earlier = separation_table(town, separation.shares[..done])
+    spec earlier = separation_rows(town, separation.shares[..done])
 
     invariant holds(out, earlier)
 

@@ -16,7 +16,7 @@ fn two_runs() -> Plan {
 }
 
 test "each address has a run, a route and a stop" {
-  expect addresses(two_runs().deliveries()) == """
+  expect addresses_csv(two_runs().deliveries()) == """
     street,house,run,route,stop
     Elm St,5,1,A,1
     Elm St,3,1,A,2
@@ -30,14 +30,14 @@ test "each address has a run, a route and a stop" {
 
 test "addresses at one stop go to the same bin" {
   run = two_runs().runs[0]
-  expect bins(run.deliveries(), run.passes[0]).lines()[..4]
+  expect pass_csv(run.deliveries(), run.passes[0]).lines()[..4]
     == ["street,house,bin", "Elm St,5,1", "Elm St,3,3", "Elm St,1,3"]
 }
 
 fn separation_tables(text: Str) -> List<Text> {
   plan = Plan.from_text(text)
   town = plan.deliveries()
-  plan.scheme.separations.map(separation => separation_bins(town, separation))
+  plan.scheme.separations.map(separation => separation_csv(town, separation))
 }
 
 test "a separation deals each run's stops from its lowest bin, and keeps a stop's houses together" {

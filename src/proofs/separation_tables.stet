@@ -20,7 +20,7 @@ spec fn run_of(letter: Letter, all_runs: [Run]) -> Int {
 }
 
 // The index of the letter's stop within its run.
-spec fn place_of(letter: Letter, all_runs: [Run]) -> Int {
+spec fn stop_in_run(letter: Letter, all_runs: [Run]) -> Int {
   run = all_runs.get(run_of(letter, all_runs)) else return -1
   stop_of(letter, run.stops())
 }
@@ -33,7 +33,7 @@ spec fn mail_of(mail: [Letter], all_runs: [Run], start: Int, end: Int) -> [Lette
 spec fn lists_town(town: TownDeliveries, all_runs: [Run]) -> Bool {
   town.by_run.size == all_runs.size and every index, run in all_runs {
     runs.lists_stops(town.by_run[index], run.stops())
-      and are_apart(run.stops())
+      and share_no_address(run.stops())
       and owns_its_mail(all_runs, index, run)
   }
 }
@@ -60,7 +60,7 @@ proof fn all_are_in_runs(mail: [Letter], all_runs: [Run]) {
 }
 
 proof fn has_one_run(letter: Letter, all_runs: [Run], index: Int) {
-  require are_apart(stops_of(all_runs)), 0 <= index < all_runs.size
+  require share_no_address(stops_of(all_runs)), 0 <= index < all_runs.size
   claim (stop_of(letter, all_runs[index].stops()) >= 0) == (run_of(letter, all_runs) == index)
 
   (first, rest) = (all_runs[..index], all_runs[index + 1..])
@@ -74,9 +74,12 @@ proof fn town_is_listed(plan: Plan, town: TownDeliveries) {
   claim lists_town(town, plan.runs)
 
   listings_of_routes(plan.routes())
-  no_repeats_means_apart(plan.routes().flat_map(route => route.stops))
+  no_repeats_means_no_sharing(plan.routes().flat_map(route => route.stops))
   stops_of_routes(plan.runs)
-  prove every run in plan.runs { are_apart(run.stops()) } by { stops_are_apart(plan, run) }
+  prove every run in plan.runs { share_no_address(run.stops()) } by {
+    stops_share_no_address(plan, run)
+  }
+
   prove every index, run in plan.runs {
     every letter: Letter {
       (stop_of(letter, run.stops()) >= 0) == (run_of(letter, plan.runs) == index)
@@ -93,14 +96,15 @@ proof fn run_is_dealt(
   letter: Letter,
   bin: Int,
 ) {
-  require runs.lists_stops(deliveries, stops), are_apart(stops)
+  require runs.lists_stops(deliveries, stops), share_no_address(stops)
   claim sends(dealt_rows(deliveries, bins), letter, bin)
     == (stop_of(letter, stops) >= 0 and dealt(bins, stop_of(letter, stops)) == bin)
 }
 
 // True if the letter is for the share's runs, and is dealt to this bin.
 spec fn is_dealt(letter: Letter, all_runs: [Run], share: Share, bin: Int) -> Bool {
-  share.runs.has(run_of(letter, all_runs)) and dealt(share.bins, place_of(letter, all_runs)) == bin
+  share.runs.has(run_of(letter, all_runs))
+    and dealt(share.bins, stop_in_run(letter, all_runs)) == bin
 }
 
 proof fn share_is_dealt(
@@ -115,7 +119,8 @@ proof fn share_is_dealt(
 
   prove every run in share.runs.start..share.runs.end {
     sends(dealt_rows(town.by_run[run], share.bins), letter, bin)
-      == (run_of(letter, all_runs) == run and dealt(share.bins, place_of(letter, all_runs)) == bin)
+      == (run_of(letter, all_runs) == run
+        and dealt(share.bins, stop_in_run(letter, all_runs)) == bin)
   } by {
     run_is_dealt(town.by_run[run], all_runs[run].stops(), share.bins, letter, bin)
   }
@@ -138,11 +143,11 @@ proof fn table_deals(town: TownDeliveries, plan: Plan, separation: Separation, s
   require lists_town(town, plan.runs), separation.shares.has(share)
   require 0 <= separation.runs.start, separation.runs.end <= town.by_run.size
   require separations.are_sound(separation.shares, separation.runs, plan.machine)
-  claim deals(separation_table(town, separation.shares), plan.runs, share)
+  claim deals(separation_rows(town, separation.shares), plan.runs, share)
 
   prove every letter: Letter {
     every bin in share.bins {
-      sends(separation_table(town, separation.shares), letter, bin)
+      sends(separation_rows(town, separation.shares), letter, bin)
         == is_dealt(letter, plan.runs, share, bin)
     }
   } by {
@@ -156,7 +161,7 @@ proof fn table_deals(town: TownDeliveries, plan: Plan, separation: Separation, s
       if is_dealt(letter, plan.runs, other, bin) { other.bins.has(bin) and other == share }
     }
 
-    prove sends(separation_table(town, separation.shares), letter, bin)
+    prove sends(separation_rows(town, separation.shares), letter, bin)
       == any other in separation.shares { sends(share_rows(town, other), letter, bin) }
   }
 }
@@ -203,7 +208,7 @@ proof fn separation_gets_its_mail(
     ) else return
     separation_gets_its_mail(mail, town, plan, from.separation, from.separation)
     table_deals(town, plan, feeder, share)
-    one_bin_takes_all(mail, separation_table(town, feeder.shares), plan.runs, feeder.runs, share)
+    one_bin_takes_all(mail, separation_rows(town, feeder.shares), plan.runs, feeder.runs, share)
     prove all[..done][..from.separation] == all[..from.separation]
   }
 }
@@ -322,7 +327,7 @@ proof fn run_gets_its_mail(mail: [Letter], town: TownDeliveries, plan: Plan, ind
     share = feeder.shares.first_where(
       other => other.runs.start == index and other.runs.end == index + 1 and other.bins == from.bins
     ) else return
-    rows = separation_table(town, feeder.shares)
+    rows = separation_rows(town, feeder.shares)
     separation_gets_its_mail(mail, town, plan, from.separation, from.separation)
     table_deals(town, plan, feeder, share)
     prove deals_stops(rows, from.bins, stops)
@@ -360,7 +365,7 @@ spec fn addressed_to(mail: [Letter], stops: [Stop]) -> [Letter] {
 }
 
 // True if a letter's index among both lists of stops follows from its index in the one that has it.
-spec fn are_joined(first: [Stop], second: [Stop]) -> Bool {
+spec fn are_numbered_in_turn(first: [Stop], second: [Stop]) -> Bool {
   every letter: Letter {
     (stop_of(letter, first) < 0 or stop_of(letter, second) < 0)
       and stop_of(letter, first + second)
@@ -373,7 +378,7 @@ spec fn are_joined(first: [Stop], second: [Stop]) -> Bool {
 }
 
 proof fn mail_for_joined(mail: [Letter], first: [Stop], second: [Stop], index: Int) {
-  require are_joined(first, second), index >= 0
+  require are_numbered_in_turn(first, second), index >= 0
   claim mail_for(index, mail, first + second)
     == if index < first.size {
       mail_for(index, mail, first)
@@ -388,7 +393,9 @@ proof fn mail_for_addressed(mail: [Letter], stops: [Stop], index: Int) {
 }
 
 proof fn has_none_for(mail: [Letter], stops: [Stop], own: [Stop], index: Int) {
-  require index >= 0, are_addressed(mail, own), are_joined(stops, own) or are_joined(own, stops)
+  require index >= 0,
+    are_addressed(mail, own),
+    are_numbered_in_turn(stops, own) or are_numbered_in_turn(own, stops)
   claim mail_for(index, mail, stops) == []
 }
 
@@ -399,7 +406,7 @@ proof fn joins_orders(
   first: [Stop],
   second: [Stop],
 ) {
-  require are_joined(first, second)
+  require are_numbered_in_turn(first, second)
   require is_delivery_order(front, addressed_to(mail, first), first)
   require is_delivery_order(back, addressed_to(mail, second), second)
   claim is_delivery_order(front + back, addressed_to(mail, first + second), first + second)

@@ -2,7 +2,7 @@
 part of tables
 
 // True if no address is at two of these stops.
-spec fn are_apart(stops: [Stop]) -> Bool {
+spec fn share_no_address(stops: [Stop]) -> Bool {
   every j in 0..stops.size {
     every i in 0..j {
       every house in stops[i].houses {
@@ -25,24 +25,24 @@ proof fn listings_of_routes(all_routes: [Route]) {
     == listings_of(all_routes.flat_map(route => route.stops))
 }
 
-proof fn no_repeats_means_apart(stops: [Stop]) {
+proof fn no_repeats_means_no_sharing(stops: [Stop]) {
   require routes.has_no_repeats(listings_of(stops))
-  claim are_apart(stops)
+  claim share_no_address(stops)
 }
 
-proof fn part_is_apart(all_runs: [Run], run: Run) {
+proof fn part_shares_no_address(all_runs: [Run], run: Run) {
   require all_runs.has(run),
-    are_apart(all_runs.flat_map(other => other.routes).flat_map(route => route.stops))
-  claim are_apart(run.stops())
+    share_no_address(all_runs.flat_map(other => other.routes).flat_map(route => route.stops))
+  claim share_no_address(run.stops())
 }
 
-proof fn stops_are_apart(plan: Plan, run: Run) {
+proof fn stops_share_no_address(plan: Plan, run: Run) {
   require plan.runs.has(run)
-  claim are_apart(run.stops())
+  claim share_no_address(run.stops())
 
   listings_of_routes(plan.routes())
-  no_repeats_means_apart(plan.routes().flat_map(route => route.stops))
-  part_is_apart(plan.runs, run)
+  no_repeats_means_no_sharing(plan.routes().flat_map(route => route.stops))
+  part_shares_no_address(plan.runs, run)
 }
 
 proof fn counts_stops(all_routes: [Route]) {
@@ -106,7 +106,7 @@ proof fn tables_follow_passes(
   stops: [Stop],
 ) {
   require are_addressed(mail, stops), passes.are_well_formed(all_passes, stops.size)
-  require every pass in all_passes { goes_by_stop(table_of(deliveries, pass), pass, stops) }
+  require every pass in all_passes { goes_by_stop(pass_rows(deliveries, pass), pass, stops) }
 
   spec sorted = after_tables(mail, deliveries, all_passes)
   claim indexes(sorted, stops) == passes.after_passes(indexes(mail, stops), all_passes)
@@ -119,13 +119,13 @@ proof fn tables_follow_passes(
     earlier = all_passes[..all_passes.size - 1]
     fed = after_tables(mail, deliveries, earlier)
     tables_follow_passes(mail, deliveries, earlier, stops)
-    emptied_by_stop(fed, table_of(deliveries, last), last, last.sweep, stops)
+    emptied_by_stop(fed, pass_rows(deliveries, last), last, last.sweep, stops)
     filter_all(fed, letter => is_in(last.sweep, last, stop_of(letter, stops)))
   }
 }
 
 proof fn sorts_mail(mail: [Letter], deliveries: [Delivery], all_passes: [Pass], stops: [Stop]) {
-  require are_apart(stops), runs.lists_stops(deliveries, stops), are_addressed(mail, stops)
+  require share_no_address(stops), runs.lists_stops(deliveries, stops), are_addressed(mail, stops)
   require passes.are_well_formed(all_passes, stops.size),
     passes.sorts_any_deck(all_passes, stops.size)
   claim is_delivery_order(after_tables(mail, deliveries, all_passes), mail, stops)
@@ -147,7 +147,7 @@ proof fn is_before_route(all_routes: [Route], i: Int, j: Int, letter: Letter) {
 
 proof fn is_from_route_on(all_routes: [Route], j: Int, letter: Letter) {
   require 0 <= j < all_routes.size, all_routes[j].serves(letter.street, letter.house)
-  require are_apart(all_routes.flat_map(route => route.stops))
+  require share_no_address(all_routes.flat_map(route => route.stops))
   claim stop_of(letter, all_routes.flat_map(route => route.stops)) >= runs.stops_in(all_routes[..j])
 
   spec later = all_routes[j..].flat_map(route => route.stops)

@@ -8,7 +8,8 @@ import ./runs { Delivery, Run, TownDeliveries }
 import ./separations { Scheme, Separation, Share, Source, Span }
 import ./stretches { Stop }
 
-part table_rules, proofs/tables, proofs/separation_tables
+part table_rules
+part proofs/csv_text, proofs/tables, proofs/town_mail, proofs/separation_tables, proofs/town_order
 
 // Every CSV file begins here, so that they all have one format.
 pub fn start_csv(header: [Text]) -> csv.Writer {

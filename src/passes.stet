@@ -128,6 +128,7 @@ fn place_stops(route_sizes: [Size], bin_count: Int, per_bin: Int) -> List<Int> {
   spare = bin_count * per_bin - route_sizes.sum(size => Int(size))
   var positions = List<Int>(), skipped = 0
   for at, size in route_sizes {
+    // The earlier routes have their positions, and leave room for the rest.
     invariant Layout { positions, skipped }.has_placed(at, route_sizes, bin_count, per_bin)
 
     spec before = Layout { positions, skipped }

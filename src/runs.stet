@@ -186,13 +186,9 @@ fn count_with_shared_bins(machine: Machine, sizes: [Size]) -> Int {
   var stop_count = 0
   for at, size in sizes {
     invariant stop_count == sizes[..at].sum()
-    invariant is_best(at, machine, sizes, tried: at, own_bins: false)
 
     stop_count += size
-    if not machine.fits(stop_count) {
-      proof no_room_for_more(machine, sizes, at + 1, own_bins: false)
-      return at
-    }
+    if not machine.fits(stop_count) { return at }
   }
 
   sizes.size

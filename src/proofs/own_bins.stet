@@ -101,7 +101,6 @@ proof fn one_more_route(
   bins_hold_stops(route_sizes[at..], per_bin)
   prove bins_filled(route_sizes, per_bin)
     == bins_filled(route_sizes[..at], per_bin) + bins_filled(route_sizes[at..], per_bin)
-  prove route_sizes.sum() == route_sizes[..at].sum() + route_sizes[at..].sum()
   prove bins_filled(route_sizes, per_bin) > bin_count or can_skip
   one_more_start(before.positions, after.positions, route_sizes, at, per_bin)
 }

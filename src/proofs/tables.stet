@@ -150,7 +150,5 @@ proof fn is_from_route_on(all_routes: [Route], j: Int, letter: Letter) {
   require share_no_address(all_routes.flat_map(route => route.stops))
   claim stop_of(letter, all_routes.flat_map(route => route.stops)) >= runs.stops_in(all_routes[..j])
 
-  spec later = all_routes[j..].flat_map(route => route.stops)
   counts_stops(all_routes[..j])
-  prove stop_of(letter, later) >= 0
 }

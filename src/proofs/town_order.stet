@@ -15,7 +15,6 @@ proof fn sorts_one_run(mail: [Letter], town: TownDeliveries, plan: Plan, index: 
   )
 
   run_gets_its_mail(mail, town, plan, index)
-  prove every letter in fed { mail.has(letter) }
   tables_sort_any_mail(plan, run, fed)
 }
 

@@ -128,6 +128,10 @@ fn refuse_huge_stretches(machine: Machine, description: Description) {
 pub fn Plan.has_separations(self) -> Bool { not @scheme.separations.is_empty() }
 
 pub fn Plan.deliveries(self) -> TownDeliveries {
+  // The claim about the separations' files calls this, so it has to be pinned down here.
+  claim result.by_run.size == @runs.size
+  claim every index, run in @runs { result.by_run[index] == run.deliveries() }
+
   TownDeliveries { by_run: @runs.map(run => run.deliveries()) }
 }
 

@@ -64,8 +64,8 @@ short, it has you do this:
    delivery order, and bins 5 and 6 hold Mill's.
 4. Do the same for run 2, with its own two tables.
 
-To try the tables before real mail, feed a card for each row of town-deck.csv in its place. The cards'
-places should come out as 1, 2, 3 and so on.
+To try the tables before real mail, make a card for each row of town-deck.csv, and feed them in the file's
+order. The numbers in their `place` column should come out as 1, 2, 3 and so on.
 
 ## Commands and files
 
